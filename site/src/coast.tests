@@ -1,0 +1,33 @@
+import random
+
+test "the weakest property leaps, and the rest drift" (last: Recipe, weakest: Property, seed: u32) {
+  var rng = random.new(seed)
+  next = next_beach(last, weakest, edit rng)
+  for property in Property.all {
+    distance = last.distance(next, property)
+    expect if property == weakest { 7 <= distance <= 10 } else { 1 <= distance <= 4 }
+  }
+}
+
+test "the first beach is never matched by leaving a dial alone" (seed: u32) {
+  var rng = random.new(seed)
+  beach = first_beach(edit rng)
+  expect Property.all.all(property => middling.distance(beach, property) >= 2)
+}
+
+test "a long coast visits both ends of every dial, and beaches rich in each ingredient" {
+  var rng = random.new(1), beaches: List<Recipe> = [middling]
+  for i in 0..400 {
+    beaches.push(next_beach(beaches[i], Property.all[i % 4], edit rng))
+  }
+
+  for end in [0, 20] {
+    expect beaches.any(beach => beach.size == end)
+    expect beaches.any(beach => beach.variety == end)
+    expect beaches.any(beach => beach.roundness == end)
+  }
+
+  for mineral in Mineral.all {
+    expect beaches.any(beach => beach.blend.share(mineral) >= 15)
+  }
+}
