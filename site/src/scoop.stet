@@ -32,6 +32,7 @@ pub fn scoop(recipe: Recipe, edit rng: Rng) -> List<Grain> {
   prove every mineral: Mineral {
     grains.count(grain => grain.mineral == mineral) == minerals.count(it => it == mineral)
   }
+
   grains
 }
 
@@ -81,7 +82,9 @@ fn roundness_at(recipe: Recipe, rank: Int) -> Roundness {
 
 fn dealt(blend: Blend, count: Size) -> List<Mineral> {
   claim result.size == count
-  claim every mineral: Mineral { result.count(it => it == mineral) == quota(blend, mineral, count) }
+  claim every mineral: Mineral {
+    result.count(it => it == mineral) == quota(blend, mineral, count)
+  }
 
   List.filled(quota(blend, :coral, count), Mineral.coral)
     + List.filled(quota(blend, :shell, count), Mineral.shell)
