@@ -73,3 +73,9 @@ fn commonest(blend: Blend) -> Mineral {
   if blend.share(:rock) > max(blend.coral, blend.shell) { return :rock }
   if blend.shell > blend.coral { :shell } else { :coral }
 }
+
+pub const names: List<Text> = [
+  "Parrotfish Point", "Turtle Notch", "Cowrie Cove", "Frigate Spit", "Urchin Gap", "Manta Landing",
+  "Pandanus Bay", "Hermit Strand", "Conch Hollow", "Noddy Cay", "Wrasse Reach", "Limpet Ledge",
+  "Trade Wind Bar", "Ghost Crab Flat", "Nautilus Inlet",
+]
