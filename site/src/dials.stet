@@ -1,0 +1,79 @@
+import widgets/range_slider { Range }
+import ./game
+import ./recipe { Blend, Mineral, Notch, Property, Recipe, top_notch }
+
+pub view Dials() {
+  live dials = game.walk.dials
+
+  <fieldset class="dials" aria-label="Dials" disabled={not game.walk.can_mix()}>
+    <Dial
+      property={:size}
+      notch={@dials.size}
+      low="Fine"
+      high="Coarse"
+      on.turn={game.set_dials(Recipe { ..@dials, size: value })}
+    />
+    <Dial
+      property={:variety}
+      notch={@dials.variety}
+      low="All one size"
+      high="Jumbled"
+      on.turn={game.set_dials(Recipe { ..@dials, variety: value })}
+    />
+    <Dial
+      property={:roundness}
+      notch={@dials.roundness}
+      low="Jagged"
+      high="Smooth"
+      on.turn={game.set_dials(Recipe { ..@dials, roundness: value })}
+    />
+    <BlendDial
+      blend={@dials.blend}
+      key={game.walk.beach_name()}
+      on.turn={game.set_dials(Recipe { ..@dials, blend: value })}
+    />
+  </fieldset>
+}
+
+view Dial(property: Property, notch: Notch, low: Str, high: Str, on.turn: Notch) {
+  <div class="dial">
+    <label for="dial-{property.name}">{property.label}</label>
+    <input
+      id="dial-{property.name}"
+      type="range"
+      min="0"
+      max={top_notch}
+      autofocus={property == :size and game.walk.stage == :mixing}
+      value={notch}
+      on.input={on.turn(value)}
+    />
+    <div class="ends"><span>{low}</span><span>{high}</span></div>
+  </div>
+}
+
+// The two thumbs cut one bar into coral, shell and rock.
+view BlendDial(blend: Blend, on.turn: Blend) {
+  var cuts = Range { low: blend.coral, high: blend.coral + blend.shell }
+
+  <div class="dial" on.input={on.turn(Blend { coral: @cuts.low, shell: @cuts.high - @cuts.low })}>
+    <span>{Property.ingredients.label}</span>
+    <range_slider.Slider
+      class="blend"
+      style.--coral-ends="{100 * @cuts.low / top_notch}%"
+      style.--rock-begins="{100 * @cuts.high / top_notch}%"
+      aria-label="Ingredients"
+      low_label="Where coral ends"
+      high_label="Where rock begins"
+      min={0}
+      max={top_notch}
+      value={edit @cuts}
+    />
+    <div class="ends">
+      for mineral in Mineral.all {
+        <span class="swatch of-{mineral.name}">
+          "{mineral.label} {100 * blend.share(mineral) / top_notch}%"
+        </span>
+      }
+    </div>
+  </div>
+}

@@ -1,0 +1,69 @@
+// The canvas that shows one sample.
+import browser
+import ./game { Side }
+import ./grain_art { Pen }
+import ./layout { loupe }
+import ./scene { Motion }
+import ./scenery
+import ./sprites { Sprites }
+import ./water
+
+pub view Picture(side: Side, label: Str) {
+  <canvas
+    id="picture-{side.name}"
+    role="img"
+    aria-label={label}
+    on.mount={await animate(element, side)}
+  ></canvas>
+}
+
+fn animate(canvas: HTMLCanvasElement, side: Side) {
+  pen = canvas.get_context("2d") else return
+  var motion = Motion(game.scene_of(side))
+  var sprites = Sprites(motion.scene.pinch.grains)
+  var last_frame = await Window.next_frame()
+  var needs_paint = true
+  loop {
+    now = await Window.next_frame()
+    is_calm = game.prefers_stillness()
+    scene = game.scene_of(side)
+    if scene != motion.scene {
+      if scene.pinch != motion.scene.pinch { sprites = Sprites(scene.pinch.grains) }
+      motion.show(scene)
+      needs_paint = true
+    }
+
+    was_resized = fit_to_screen(canvas, pen)
+    is_rippling = scene.is_covered and not is_calm
+    if needs_paint or was_resized or is_rippling or not motion.is_still() {
+      motion.advance(if is_calm { 60.0 } else { (now - last_frame) / 1000.0 })
+      paint(pen, motion, sprites, if is_calm { 0.0 } else { now / 1000.0 }, side)
+    }
+
+    (last_frame, needs_paint) = (now, false)
+  }
+}
+
+// Gives the canvas a pixel for each of the screen's. Returns true if that wiped it.
+pub fn fit_to_screen(canvas: HTMLCanvasElement, pen: Pen) -> Bool {
+  pixels = (F64(canvas.client_width) * window.device_pixel_ratio).round().to_int_clamped(1, 1200)
+  if pixels == canvas.width and pixels == canvas.height { return false }
+
+  canvas.width = pixels
+  canvas.height = pixels
+  pen.scale(F64(pixels) / layout.side, F64(pixels) / layout.side)
+  pen.image_smoothing_quality = :high
+  true
+}
+
+fn paint(pen: Pen, motion: Motion, sprites: Sprites, seconds: F64, side: Side) {
+  pen.clear_rect(0, 0, layout.side, layout.side)
+  scenery.paint_loupe(pen, loupe)
+  if motion.wave() < 1.0 {
+    for i, pose in motion.poses() { sprites.stamp(pen, i, pose) }
+  }
+
+  if motion.wave() > 0.0 {
+    water.paint_wave(pen, motion.wave(), seconds, side == :beach)
+  }
+}

@@ -1,0 +1,64 @@
+// The panel beside the samples, from arriving at a beach until it's sieved.
+import ./dials { Dials }
+import ./game
+
+pub view Workbench() {
+  <section class="panel" aria-label="Workbench">
+    <div class="prompt" role="status">
+      match game.walk.stage {
+        :arriving => {
+          <h2>"First, a glimpse"</h2>
+          <p>
+            "A pinch of this beach lies under the wave. Take in its texture, then mix one that feels the same."
+          </p>
+        }
+        :looking => {
+          <h2>"Take in the whole pinch"</h2>
+          <p>"How big are most of the grains? How alike, and how worn? What are they made of?"</p>
+        }
+        else => {
+          <h2>"Now mix it from memory"</h2>
+          <p>
+            "Each turn of a dial pours new grains, so go by the feel of the whole and not by any one."
+          </p>
+        }
+      }
+    </div>
+    <Dials/>
+    <div class="actions">
+      match game.walk.stage {
+        :arriving => {
+          <label class="pace">
+            <input
+              type="checkbox"
+              role="switch"
+              checked={game.is_unhurried}
+              on.change={game.set_unhurried(checked)}
+            />
+            "Look without a timer"
+          </label>
+        }
+        :looking => <Looking/>
+        else => {
+          <button disabled={game.walk.looks_left == 0} on.click={game.look()}>
+            if game.walk.looks_left > 0 { "One more look" } else { "No looks left" }
+          </button>
+        }
+      }
+    </div>
+  </section>
+}
+
+view Looking() {
+  live seconds_left = max(F64(game.look_seconds) - game.seconds_looked, 0.0)
+
+  if not game.is_unhurried {
+    <div class="countdown" role="timer">
+      <div class="meter">
+        <div style.width="{100.0 * @seconds_left / F64(game.look_seconds)}%"></div>
+      </div>
+      "{@seconds_left.ceil().to_fixed(0)} s"
+    </div>
+  }
+  <button autofocus on.click={game.look_away()}>"Seen enough"</button>
+}
