@@ -48,18 +48,54 @@ canvas { display: block; width: 100%; aspect-ratio: 1 }
 .actions button { flex: 1; min-height: 2.75rem; white-space: nowrap }
 button:not(.primary, .plain, [role="tab"]) { border-color: var(--line); background: #17424e; color: var(--ink) }
 button:not(.primary, .plain, [role="tab"]):enabled:hover { background: #1f5361 }
-.pace { color: var(--faint); font-size: 0.9rem; font-weight: 400 }
+.pace { min-height: 2.75rem; align-items: center; color: var(--faint); font-size: 0.9rem; font-weight: 400 }
 .countdown { display: flex; flex: 1; align-items: center; gap: 0.5rem; font-variant-numeric: tabular-nums; white-space: nowrap }
 .meter { flex: 1; height: 0.4rem; border-radius: 1rem; background: var(--deep) }
 .meter div { height: 100%; border-radius: inherit; background: var(--brass) }
 
+.trail { display: flex; gap: 0.9rem; margin: 0; padding: 0; list-style: none }
+.trail li {
+  display: grid;
+  place-items: center;
+  width: 2.6rem;
+  height: 2.3rem;
+  margin: 0;
+  border: 2px dotted #4a7b85;
+  border-radius: 58% 42% 52% 48% / 52% 56% 44% 48%;
+  font-size: 0.9rem;
+}
+.trail li:nth-child(even) { border-radius: 44% 56% 42% 58% / 58% 46% 54% 42% }
+.trail li:has(strong) { border: 0; background: var(--shell); color: var(--deep) }
+.trail li.here { border: 2px solid var(--brass) }
+.trail li.here:has(strong) { background: var(--brass) }
+
+/* The score */
+
+.scorecard { gap: 0.85rem; outline: 0 }
+.verdict { display: flex; align-items: center; gap: 0.85rem }
+.verdict h2 { font-size: 1.15rem; line-height: 1.15 }
+.verdict p, .forecast { color: var(--faint); font-size: 0.85rem; line-height: 1.35 }
+.forecast strong { color: var(--ink) }
+.total { color: var(--brass); font: 500 3.5rem / 1 var(--font-heading) }
+.marks { margin: 0; padding: 0; list-style: none }
+.marks li { margin: 0; padding: 0.65rem 0; border-top: 1px solid var(--line) }
+.marks h3 { display: flex; justify-content: space-between; margin-bottom: 0.2rem; font-size: 0.95rem }
+.points { color: var(--brass) }
+.reading { display: grid; grid-template-columns: 2.6rem 1fr 4.9rem; align-items: center; gap: 0.5rem; color: var(--faint); font-size: 0.8rem; line-height: 1.6 }
+.measure { color: var(--ink); font-variant-numeric: tabular-nums; text-align: end; white-space: nowrap }
+.gauge { position: relative; height: 2px; margin-inline: 5px; background: var(--line) }
+.gauge i { position: absolute; top: -4px; width: 10px; height: 10px; margin-left: -5px; border-radius: 50%; background: #6fdccf }
+.reading + .reading .gauge i { background: var(--brass) }
+.blend-bar { display: flex; height: 9px; overflow: hidden; border-radius: 3px }
+
 /* The samples */
 
 .sample figcaption { margin-bottom: 0.6rem; color: var(--ink); text-align: center }
+.looking { max-width: 19rem; margin: 0.75rem auto 0; gap: 1rem }
 .frame { position: relative }
 .afloat {
   position: absolute;
-  top: 66%;
+  margin-top: -32%;
   left: 50%;
   translate: -50%;
   min-height: 3rem;
@@ -123,6 +159,6 @@ button:not(.primary, .plain, [role="tab"]):enabled:hover { background: #1f5361 }
   border-radius: 50%;
   vertical-align: -0.08rem;
 }
-.of-coral::before { background: var(--coral) }
-.of-shell::before { background: var(--shell) }
-.of-rock::before { background: var(--rock) }
+i.of-coral, .of-coral::before { background: var(--coral) }
+i.of-shell, .of-shell::before { background: var(--shell) }
+i.of-rock, .of-rock::before { background: var(--rock) }

@@ -1,4 +1,5 @@
 // The page's state, and what the controls do to it.
+import router
 import ./recipe { Recipe }
 import ./scene { Scene }
 import ./walk { Walk }
@@ -8,7 +9,8 @@ pub type Side = beach | mix
 pub const first_look_seconds = 8
 pub const second_look_seconds = 4
 
-pub var walk = Walk(Random.below(1_000_000_000))
+// An address such as /?seed=7 starts at the same beach for everyone.
+pub var walk = Walk(router.query("seed")?.to_int() else Random.below(1_000_000_000))
 pub var is_unhurried = false
 pub var seconds_looked = 0.0
 
@@ -24,6 +26,10 @@ pub fn look() {
 }
 
 pub fn look_away() { @walk.look_away() }
+
+pub fn sieve() { @walk.sieve() }
+
+pub fn move_on() { @walk.move_on() }
 
 // A hidden tab gets no frames, so a look isn't used up while nobody can see it.
 task time_look {

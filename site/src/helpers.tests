@@ -1,8 +1,19 @@
 import test_tabs { BrowserTab, TestColor, open_tab, wait }
+import ./recipe { Blend, Recipe }
+
+pub const seed = 7
+
+// That seed starts at Turtle Notch, whose sand is coarse, even and jagged.
+pub const turtle_notch = Recipe {
+  size: 16,
+  variety: 3,
+  roundness: 3,
+  blend: Blend { coral: 4, shell: 9 },
+}
 
 // Opens the page, with few enough frames that waiting is quick.
 pub fn open_game() -> BrowserTab {
-  tab = open_tab("/")
+  tab = open_tab("/?seed={seed}")
   tab.set_frame_rate(5)
   tab
 }
@@ -10,6 +21,24 @@ pub fn open_game() -> BrowserTab {
 pub fn glimpse(tab: BrowserTab) {
   tab.click("Let the wave draw back")
   tab.click("Seen enough")
+}
+
+pub fn set_dials(tab: BrowserTab, recipe: Recipe) {
+  tab.type("Grain size", "{recipe.size}")
+  tab.type("Variety", "{recipe.variety}")
+  tab.type("Roundness", "{recipe.roundness}")
+
+  // The thumbs can't cross, so the second is moved out of the way first.
+  tab.type("Where rock begins", "20")
+  tab.type("Where coral ends", "{recipe.blend.coral}")
+  tab.type("Where rock begins", "{recipe.blend.coral + recipe.blend.shell}")
+}
+
+pub fn mix_and_sieve(tab: BrowserTab, recipe: Recipe) {
+  glimpse(tab)
+  set_dials(tab, recipe)
+  tab.click("Sieve both")
+  wait(6s)
 }
 
 // Water and the loupe's floor are blue-green, and coral and shell are the only things that aren't.

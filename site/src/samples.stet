@@ -10,6 +10,7 @@ pub view Samples() {
           "Let the wave draw back"
         </button>
       }
+      if game.walk.stage == :looking { <Looking/> }
     </Sample>
     <Sample side={:mix} title="Your mix"></Sample>
   </div>
@@ -30,4 +31,21 @@ view Sample(side: Side, title: Str, children: view()) {
       children()
     </div>
   </figure>
+}
+
+// This is well away from the Sieve button, which a click that comes just too late could land on.
+view Looking() {
+  live seconds_left = max(F64(game.look_seconds) - game.seconds_looked, 0.0)
+
+  <div class="actions looking">
+    if not game.is_unhurried {
+      <div class="countdown" role="timer">
+        <div class="meter">
+          <div style.width="{100.0 * @seconds_left / F64(game.look_seconds)}%"></div>
+        </div>
+        "{@seconds_left.ceil().to_fixed(0)} s"
+      </div>
+    }
+    <button autofocus on.click={game.look_away()}>"Seen enough"</button>
+  </div>
 }

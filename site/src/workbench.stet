@@ -3,6 +3,8 @@ import ./dials { Dials }
 import ./game
 
 pub view Workbench() {
+  live is_mixing = game.walk.stage == :mixing
+
   <section class="panel" aria-label="Workbench">
     <div class="prompt" role="status">
       match game.walk.stage {
@@ -25,40 +27,25 @@ pub view Workbench() {
       }
     </div>
     <Dials/>
-    <div class="actions">
-      match game.walk.stage {
-        :arriving => {
-          <label class="pace">
-            <input
-              type="checkbox"
-              role="switch"
-              checked={game.is_unhurried}
-              on.change={game.set_unhurried(checked)}
-            />
-            "Look without a timer"
-          </label>
-        }
-        :looking => <Looking/>
-        else => {
-          <button disabled={game.walk.looks_left == 0} on.click={game.look()}>
-            if game.walk.looks_left > 0 { "One more look" } else { "No looks left" }
-          </button>
-        }
-      }
-    </div>
-  </section>
-}
-
-view Looking() {
-  live seconds_left = max(F64(game.look_seconds) - game.seconds_looked, 0.0)
-
-  if not game.is_unhurried {
-    <div class="countdown" role="timer">
-      <div class="meter">
-        <div style.width="{100.0 * @seconds_left / F64(game.look_seconds)}%"></div>
+    if game.walk.stage == :arriving {
+      <label class="pace">
+        <input
+          type="checkbox"
+          role="switch"
+          checked={game.is_unhurried}
+          on.change={game.set_unhurried(checked)}
+        />
+        "Look without a timer"
+      </label>
+    } else {
+      <div class="actions">
+        <button disabled={not @is_mixing or game.walk.looks_left == 0} on.click={game.look()}>
+          if game.walk.looks_left > 0 { "One more look" } else { "No looks left" }
+        </button>
+        <button class="primary" disabled={not @is_mixing} on.click={game.sieve()}>
+          "Sieve both"
+        </button>
       </div>
-      "{@seconds_left.ceil().to_fixed(0)} s"
-    </div>
-  }
-  <button autofocus on.click={game.look_away()}>"Seen enough"</button>
+    }
+  </section>
 }

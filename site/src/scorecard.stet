@@ -1,0 +1,108 @@
+// The panel beside the samples once they've been sieved.
+import ./game
+import ./grain { rounded }
+import ./recipe { Blend, Mineral, Notch, Property, Recipe, top_notch }
+import ./score { Points }
+import ./texture { Texture, measure }
+import ./walk { beach_count }
+
+table verdict(total: Points) -> Str {
+  100     => "The very same sand"
+  90..=99 => "A parrotfish couldn't tell"
+  75..=89 => "From just along the shore"
+  55..=74 => "The same island, at least"
+  else    => "From another ocean"
+}
+
+pub view Scorecard() {
+  live score = game.walk.score()
+  live is_last = game.walk.beach_number() == beach_count
+
+  <section class="panel scorecard" aria-label="Score" tabindex="-1" autofocus>
+    <div class="verdict">
+      <strong class="total">"{@score.total()}"</strong>
+      <div>
+        <h2>{verdict(@score.total())}</h2><p>"out of 100, with every grain counted once"</p>
+      </div>
+    </div>
+    <ul class="marks">
+      for property in Property.all { <Mark property={property} points={@score.of(property)}/> }
+    </ul>
+    <div class="actions">
+      <button class="primary" on.click={game.move_on()}>
+        if @is_last { "Open the logbook" } else { "Next beach" }
+      </button>
+    </div>
+    if not @is_last { <Forecast/> }
+  </section>
+}
+
+pub view Forecast() {
+  live score = game.walk.score()
+  live reason = if @score.total() == 100 {
+    "since you missed nothing"
+  } else {
+    "which you matched worst here"
+  }
+
+  <p class="forecast">
+    "{game.walk.beach_name(ahead: 1)} will differ most in "
+    <strong>{@score.weakest().label.lower_ascii()}</strong>
+    ", {@reason}."
+  </p>
+}
+
+view Mark(property: Property, points: Points) {
+  <li class="mark-{property.name}">
+    <h3>{property.label} <span class="points">"{points}"</span></h3>
+    <Reading
+      who="Beach"
+      property={property}
+      recipe={game.walk.beach}
+      texture={measure(game.walk.sample.grains)}
+    />
+    <Reading
+      who="Yours"
+      property={property}
+      recipe={game.walk.dials}
+      texture={measure(game.walk.mix.grains)}
+    />
+  </li>
+}
+
+// Shows what was measured in a sample, and where the dial has to be to make it.
+view Reading(who: Str, property: Property, recipe: Recipe, texture: Texture) {
+  <div class="reading">
+    <span>{who}</span>
+    match property {
+      :size => <Gauge notch={recipe.size}/>
+      :variety => <Gauge notch={recipe.variety}/>
+      :roundness => <Gauge notch={recipe.roundness}/>
+      :ingredients => <BlendBar blend={recipe.blend}/>
+    }
+    <span class="measure">{describe(texture, property)}</span>
+  </div>
+}
+
+view Gauge(notch: Notch) {
+  <div class="gauge" role="img" aria-label="Notch {notch} of {top_notch}">
+    <i style.left="{100 * notch / top_notch}%"></i>
+  </div>
+}
+
+view BlendBar(blend: Blend) {
+  <div class="blend-bar" role="img" aria-label="Coral, shell and rock">
+    for mineral in Mineral.all {
+      <i class="of-{mineral.name}" style.width="{100 * blend.share(mineral) / top_notch}%"></i>
+    }
+  </div>
+}
+
+fn describe(texture: Texture, property: Property) -> Text {
+  match property {
+    :size => "{(F64(rounded(texture.width, 10)) / 100.0).to_fixed(2)} mm"
+    :variety => "±{texture.spread}%"
+    :roundness => "{texture.roundness}% worn"
+    :ingredients => "{texture.coral}·{texture.shell}·{texture.rock}%"
+  }
+}

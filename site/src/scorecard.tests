@@ -1,0 +1,69 @@
+import test_tabs { BrowserTab, css, wait }
+import ./helpers { glimpse, mix_and_sieve, open_game, turtle_notch }
+import ./recipe { middling }
+
+with test_tabs
+
+fn beach_notch(tab: BrowserTab, property: Property) -> Int {
+  label = tab.name_of(css(".mark-{property.name} h3 + .reading .gauge"))
+  label.words().list()[1].to_int() else panic("{label} has no notch")
+}
+
+test "the card shows both samples' measures, and the points that their gaps earn" {
+  tab = open_game()
+  mix_and_sieve(tab, Recipe { ..middling, roundness: 5 })
+  expect tab.texts(css(".measure"))
+    == ["0.99 mm", "0.74 mm", "±12%", "±26%", "22% worn", "30% worn", "20·44·35%", "35·30·35%"]
+
+  // The gaps are 33 of 50, 14 of 18, 8 of 36 and 15 of 45.
+  expect tab.texts(css(".points")) == ["34", "23", "78", "67"]
+  expect tab.texts(css(".total")) == ["50"] and tab.is_visible("From another ocean")
+  expect tab.texts(css(".trail strong")) == ["50"]
+  expect beach_notch(tab, :size) == 16
+  expect tab.name_of(css(".mark-roundness .reading + .reading .gauge")) == "Notch 5 of 20"
+}
+
+test "the beach's own dials score 100" {
+  tab = open_game()
+  mix_and_sieve(tab, turtle_notch)
+  expect tab.texts(css(".points")) == ["100", "100", "100", "100"]
+  expect tab.is_visible("The very same sand")
+}
+
+test "both ends of every dial can be reached" {
+  (notch, blend, shares) = each(
+    (0, Blend { coral: 0, shell: 0 }, "0·0·100%"),
+    (20, Blend { coral: 20, shell: 0 }, "100·0·0%"),
+    (20, Blend { coral: 0, shell: 20 }, "0·100·0%"),
+  )
+  tab = open_game()
+  mix_and_sieve(tab, Recipe { size: notch, variety: notch, roundness: notch, blend })
+  expected = if notch == 0 {
+    ["0.46 mm", "±6%", "10% worn"]
+  } else {
+    ["1.20 mm", "±46%", "90% worn"]
+  }
+
+  expect tab.texts(css(".reading + .reading .measure")) == expected.map(it => "{it}") + [shares]
+}
+
+test "the next beach differs most in the property that the card names" {
+  tab = open_game()
+  mix_and_sieve(tab, Recipe { ..turtle_notch, size: 15, roundness: 12 })
+  expect tab.texts(css(".forecast"))
+    == ["Cowrie Cove will differ most in roundness, which you matched worst here."]
+  tab.click("Next beach")
+  expect tab.is_visible("Cowrie Cove") and tab.value("Grain size") == "10"
+  expect tab.value("Where coral ends") == "7" and tab.value("Where rock begins") == "13"
+  mix_and_sieve(tab, middling)
+  expect (beach_notch(tab, :roundness) - 3).abs() >= 7
+  expect (beach_notch(tab, :size) - 16).abs() <= 4 and (beach_notch(tab, :variety) - 3).abs() <= 4
+}
+
+test "a double click on Sieve scores the beach once, and stays on it" {
+  tab = open_game()
+  glimpse(tab)
+  tab.double_click("Sieve both")
+  wait(6s)
+  expect tab.texts(css(".trail strong")) == ["36"] and tab.is_visible("Next beach")
+}
