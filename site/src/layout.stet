@@ -17,3 +17,19 @@ pub fn in_field(pinch: Pinch, field: Pose) -> List<Pose> {
     width: F64(pinch.grains[i].width) * scale,
   })
 }
+
+// The loupe shrinks to this, and empties onto a sieve that slopes down over a row of tubes.
+pub const hopper = Pose { x: 56.0, y: 54.0, width: 96.0 }
+pub const tube_top = 160.0
+pub const tube_floor = 594.0
+
+pub fn sieve_height(x: F64) -> F64 { 126.0 + 24.0 * x / side }
+
+// The inside of a tube.
+pub data Tube { left: F64, width: F64 }
+
+pub fn tube(place: Int, count: Int) -> Tube {
+  slot = side / F64(count)
+  wall = slot * 0.085
+  Tube { left: slot * F64(place) + wall, width: slot - 2.0 * wall }
+}
