@@ -22,7 +22,7 @@ body {
   background: radial-gradient(90rem 46rem at 32% 38%, #12404b, var(--deep) 75%) var(--deep);
 }
 
-main { max-width: 90rem; margin: 0 auto; padding: 1rem 1.75rem 2rem; background: none }
+main { max-width: 90rem; margin: 0 auto; padding: 1rem 1.75rem 2rem; background: none; --border: var(--line) }
 h1, h2, h3, p, figure { margin: 0 }
 h1 { font-size: 1.75rem; font-weight: 500 }
 h2 { font-family: var(--font-heading); font-size: 1.35rem; font-weight: 500 }
@@ -48,7 +48,7 @@ canvas { display: block; width: 100%; aspect-ratio: 1 }
 .actions button { flex: 1; min-height: 2.75rem; white-space: nowrap }
 button:not(.primary, .plain, [role="tab"]) { border-color: var(--line); background: #17424e; color: var(--ink) }
 button:not(.primary, .plain, [role="tab"]):enabled:hover { background: #1f5361 }
-.pace { min-height: 2.75rem; align-items: center; color: var(--faint); font-size: 0.9rem; font-weight: 400 }
+.switch { min-height: 2.75rem; align-items: center; color: var(--faint); font-size: 0.9rem; font-weight: 400 }
 .countdown { display: flex; flex: 1; align-items: center; gap: 0.5rem; font-variant-numeric: tabular-nums; white-space: nowrap }
 .meter { flex: 1; height: 0.4rem; border-radius: 1rem; background: var(--deep) }
 .meter div { height: 100%; border-radius: inherit; background: var(--brass) }
@@ -105,6 +105,26 @@ button:not(.primary, .plain, [role="tab"]):enabled:hover { background: #1f5361 }
   font-size: 1rem;
   white-space: nowrap;
 }
+
+/* The columns */
+
+.tally { position: absolute; top: 0; inset-inline: 0; text-align: center; font-size: 0.85rem; animation: appear 0.5s 2.6s backwards }
+.tally strong { display: block; font-size: 1rem; font-weight: 500 }
+.key { color: var(--faint) }
+.key::before { content: ""; display: inline-block; width: 1.4rem; height: 3px; margin-inline-end: 0.4rem; background: #6fdccf; vertical-align: middle }
+.tubes { display: flex; margin: 0.3rem 0 0; padding: 0; list-style: none; animation: appear 0.6s backwards }
+.tubes li { display: grid; flex: 1 1 0; margin: 0; color: var(--faint); font-size: 0.78rem; line-height: 1.25; text-align: center; white-space: nowrap }
+.tubes strong { color: var(--ink); font-size: 0.95rem }
+.tubes small { color: inherit; font-size: inherit }
+.tubes .bare :is(strong, small) { opacity: 0.45 }
+.stage-sieved .frame:not(:has(.tubes)) { padding-bottom: 3.44rem }
+.toolbar { display: flex; flex-wrap: wrap; align-items: center; justify-content: space-between; gap: 0 1.5rem; margin-top: 0.5rem }
+.toolbar [role="tablist"] { margin: 0 }
+.tray [role="tabpanel"] { padding: 0 }
+.hint { margin-top: 0.5rem; color: var(--faint); font-size: 0.85rem }
+.toolbar [role="tab"]:not([aria-selected="true"]) { color: var(--faint) }
+
+@keyframes appear { from { opacity: 0 } }
 
 /* The dials */
 

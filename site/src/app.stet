@@ -1,6 +1,7 @@
 import ./game
 import ./samples { Samples }
 import ./scorecard { Scorecard }
+import ./sorting { Sifting, Sorting }
 import ./walk { beach_count }
 import ./workbench { Workbench }
 
@@ -14,8 +15,15 @@ view Page() {
       <Trail/>
     </header>
     <div class="bench">
-      <Samples/>
-      if game.walk.stage == :sieved { <Scorecard/> } else { <Workbench/> }
+      <div class="tray">
+        <Samples/>
+        if game.walk.stage == :sieved { <Sorting/> }
+      </div>
+      match game.walk.stage {
+        :sieved if game.sieve.running => <Sifting/>
+        :sieved => <Scorecard/>
+        else => <Workbench/>
+      }
     </div>
   </main>
 }
@@ -24,8 +32,10 @@ view Page() {
 view Trail() {
   <ol class="trail" aria-label="Beach {game.walk.beach_number()} of {beach_count}">
     for number in 1..=beach_count {
-      <li class.here={number == game.walk.beach_number()}>
-        if game.walk.visits.get(number - 1) is some(visit) {
+      is_here = number == game.walk.beach_number()
+      <li class.here={is_here}>
+        if game.walk.visits.get(number - 1) is some(visit)
+            and not (is_here and game.sieve.running) {
           <strong>"{visit.score().total()}"</strong>
         }
       </li>

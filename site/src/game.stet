@@ -1,10 +1,20 @@
 // The page's state, and what the controls do to it.
 import router
 import ./recipe { Recipe }
-import ./scene { Scene }
+import ./piles { Weighing, pile_both }
+import ./scene { Scene, sift_seconds }
+import ./sieve { Sieve }
 import ./walk { Walk }
 
 pub type Side = beach | mix
+
+// The ways to show a pair of samples.
+pub table Tray | label: Str      | sieve: Sieve? {
+  loupes       | "Loupes"        | none
+  sizes        | "By size"       | some(:width)
+  shapes       | "By roundness"  | some(:roundness)
+  minerals     | "By ingredient" | some(:mineral)
+}
 
 pub const first_look_seconds = 8
 pub const second_look_seconds = 4
@@ -13,6 +23,11 @@ pub const second_look_seconds = 4
 pub var walk = Walk(router.query("seed")?.to_int() else Random.below(1_000_000_000))
 pub var is_unhurried = false
 pub var seconds_looked = 0.0
+
+pub var tray = Tray.loupes
+pub var weighing = Weighing.bulk
+
+live piled = @tray.sieve.map(sieve => pile_both(@walk.sample, @walk.mix, sieve, @weighing))
 
 pub live look_seconds = if @walk.looks_left > 0 { first_look_seconds } else { second_look_seconds }
 
@@ -27,9 +42,30 @@ pub fn look() {
 
 pub fn look_away() { @walk.look_away() }
 
-pub fn sieve() { @walk.sieve() }
+// Both samples are seen together for a moment, and then they're poured through the sieves.
+pub action sieve() {
+  skip if running
 
-pub fn move_on() { @walk.move_on() }
+  @walk.sieve()
+  if not prefers_stillness() { await sleep(1.4s) }
+  @tray = :sizes
+  if not prefers_stillness() {
+    await sleep(Duration.from_ms((1000.0 * sift_seconds).to_int_clamped()))
+  }
+}
+
+pub fn show(tray: Tray) {
+  sieve.stop()
+  @tray = tray
+}
+
+pub fn weigh_by(weighing: Weighing) { @weighing = weighing }
+
+pub fn move_on() {
+  show(:loupes)
+  @weighing = :bulk
+  @walk.move_on()
+}
 
 // A hidden tab gets no frames, so a look isn't used up while nobody can see it.
 task time_look {
@@ -47,10 +83,18 @@ task time_look {
 
 pub fn prefers_stillness() -> Bool { Window.matches_media("(prefers-reduced-motion: reduce)") }
 
-// Until they're sieved, the wave is always over one sample or the other.
 pub fn scene_of(side: Side) -> Scene {
-  match side {
-    :beach => Scene { pinch: @walk.sample, is_covered: @walk.can_mix() }
-    :mix => Scene { pinch: @walk.mix, is_covered: @walk.stage == :looking }
+  pinch = if side == :beach { @walk.sample } else { @walk.mix }
+  if @piled is some((beach, mix)) {
+    return match side {
+      :beach => Scene { pinch, piles: beach }
+      :mix => Scene { pinch, piles: mix, marks: beach.levels }
+    }
+  }
+
+  // Until they're sieved, the wave is always over one sample or the other.
+  Scene {
+    pinch,
+    is_covered: if side == :beach { @walk.can_mix() } else { @walk.stage == :looking },
   }
 }

@@ -2,7 +2,7 @@
 import browser
 import ./game { Side }
 import ./grain_art { Pen }
-import ./layout { loupe }
+import ./layout
 import ./scene { Motion }
 import ./scenery
 import ./sprites { Sprites }
@@ -58,7 +58,15 @@ pub fn fit_to_screen(canvas: HTMLCanvasElement, pen: Pen) -> Bool {
 
 fn paint(pen: Pen, motion: Motion, sprites: Sprites, seconds: F64, side: Side) {
   pen.clear_rect(0, 0, layout.side, layout.side)
-  scenery.paint_loupe(pen, loupe)
+  if motion.scene.piles is some(piles) {
+    pen.global_alpha = motion.tubes_opacity()
+    scenery.paint_tubes(pen, piles.sieve)
+    if motion.is_still() { scenery.paint_marks(pen, motion.scene.marks) }
+  }
+
+  pen.global_alpha = motion.loupe_opacity()
+  scenery.paint_loupe(pen, motion.field())
+  pen.global_alpha = 1
   if motion.wave() < 1.0 {
     for i, pose in motion.poses() { sprites.stamp(pen, i, pose) }
   }

@@ -1,6 +1,8 @@
 // The beach's sample and the player's, side by side.
 import ./game { Side }
+import ./grain { Grain, percent }
 import ./picture { Picture }
+import ./sieve { Sieve, sift }
 
 pub view Samples() {
   <div class="samples">
@@ -21,16 +23,39 @@ view Sample(side: Side, title: Str, children: view()) {
   live state = if @scene.is_covered {
     "under the wave"
   } else {
-    "{@scene.pinch.grains.size} grains under the loupe"
+    "{@scene.pinch.grains.size} grains {if @scene.piles is none { "under the loupe" } else { "in columns" }}"
   }
 
   <figure class="sample {side.name}">
     <figcaption><h2>{title}</h2></figcaption>
     <div class="frame">
       <Picture side={side} label="{title}: {@state}"/>
+      if @scene.piles is some(piles) {
+        <ColumnLabels grains={@scene.pinch.grains} sieve={piles.sieve} side={side}/>
+      }
       children()
     </div>
   </figure>
+}
+
+view ColumnLabels(grains: [Grain], sieve: Sieve, side: Side) {
+  <p class="tally">
+    <strong>"{grains.size} grains"</strong>
+    if side == :mix { <span class="key">"the beach's levels"</span> }
+  </p>
+  <ol class="tubes" aria-label="Columns">
+    for column in sift(grains, sieve) key column.label {
+      count = column.members.size
+      share = percent(count, grains.size)
+      <li class.bare={count == 0}>
+        <span>{column.label}</span>
+        <strong>"{count}"</strong>
+        <small>
+          if count > 0 and share == 0 { "<1%" } else { "{share}%" }
+        </small>
+      </li>
+    }
+  </ol>
 }
 
 // This is well away from the Sieve button, which a click that comes just too late could land on.

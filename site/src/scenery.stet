@@ -2,7 +2,8 @@
 import browser
 import math { tau }
 import ./grain_art { Pen }
-import ./layout { Pose, loupe }
+import ./layout { Pose, loupe, side, sieve_height, tube_floor, tube_top }
+import ./sieve { Sieve }
 
 // The glass has a little room round the field, so the rim covers no grain.
 pub const glass_radius = 280.0
@@ -49,4 +50,51 @@ fn paint_ticks(pen: Pen) {
   }
 
   pen.stroke()
+}
+
+pub fn paint_tubes(pen: Pen, sieve: Sieve) {
+  count = sieve.column_count()
+  for place in 0..count {
+    tube = layout.tube(place, count)
+    glass = pen.create_linear_gradient(tube.left, 0, tube.left + tube.width, 0)
+    for (stop, color) in [(0.0, "#2a606c"), (0.2, "#397c85"), (1.0, "#245561")] {
+      glass.add_color_stop(stop, color)
+    }
+
+    pen.fill_style = glass
+    pen.stroke_style = "rgb(200 240 240 / 0.35)"
+    pen.line_width = 1.5
+    pen.begin_path()
+    pen.round_rect(tube.left - 3.0, tube_top, tube.width + 6.0, tube_floor - tube_top + 4.0, [
+      2, 2, 8, 8,
+    ])
+    pen.fill()
+    pen.stroke()
+    paint_mesh(pen, place, count, if sieve == :width { 2.5 * 1.41.powi(place) } else { 7.0 })
+  }
+}
+
+// A stretch of brass mesh lies over each tube. A sieve for widths gets coarser as it goes down.
+fn paint_mesh(pen: Pen, place: Int, count: Int, hole: F64) {
+  (left, right) = (side * F64(place) / F64(count), side * F64(place + 1) / F64(count))
+  pen.stroke_style = "#e3c07a"
+  pen.line_width = 7
+  pen.set_line_dash([2.0, hole])
+  pen.begin_path()
+  pen.move_to(left, sieve_height(left) + 4.0)
+  pen.line_to(right, sieve_height(right) + 4.0)
+  pen.stroke()
+  pen.set_line_dash(List<F64>())
+  pen.line_width = 1.5
+  pen.stroke()
+}
+
+// Rules a line across each tube at the level that the other sample reached.
+pub fn paint_marks(pen: Pen, levels: [F64]) {
+  for place, level in levels {
+    if level == 0.0 { continue }
+    tube = layout.tube(place, levels.size)
+    pen.fill_style = "#6fdccf"
+    pen.fill_rect(tube.left - 5.0, tube_floor - level - 2.0, tube.width + 10.0, 4)
+  }
 }

@@ -28,7 +28,7 @@ pub view Workbench() {
     </div>
     <Dials/>
     if game.walk.stage == :arriving {
-      <label class="pace">
+      <label class="switch">
         <input
           type="checkbox"
           role="switch"

@@ -1,0 +1,48 @@
+// The controls that choose how the sieved samples are shown.
+import widgets/tabs
+import ./game { Tray }
+import ./piles { Weighing }
+
+pub view Sorting() {
+  <div class="toolbar">
+    <tabs.Tabs
+      id="trays"
+      aria-label="Show the samples"
+      items={Tray.all}
+      selected={game.tray}
+      on.select={game.show(value)}
+    >
+      view label(tray) { {tray.label} }
+    </tabs.Tabs>
+    <label class="switch">
+      <input
+        type="checkbox"
+        role="switch"
+        checked={game.weighing == :count}
+        disabled={game.tray == :loupes}
+        on.change={game.weigh_by(if checked { :count } else { :bulk })}
+      />
+      "Give every grain equal room"
+    </label>
+  </div>
+  <tabs.Panel id="trays"><p class="hint">{hint(game.tray, game.weighing)}</p></tabs.Panel>
+}
+
+table hint(tray: Tray, weighing: Weighing) -> Str {
+  :loupes | _      => "These are the two pinches that were scored, just as you saw them."
+  _       | :bulk  => "These columns are piled as the eye weighs them, where one big grain outweighs many small."
+  _       | :count => "These columns are piled as the score weighs them, by each one's share of the grains."
+}
+
+// This takes the score's place until the last grain has landed.
+pub view Sifting() {
+  <section class="panel prompt" aria-label="Sieving">
+    <div role="status">
+      <h2>"Through the sieves"</h2>
+      <p>
+        "The mesh gets coarser as it goes, and each grain drops through the first hole that it fits."
+      </p>
+    </div>
+    <button on.click={game.show(:sizes)}>"Skip to the score"</button>
+  </section>
+}
