@@ -124,6 +124,24 @@ button:not(.primary, .plain, [role="tab"]):enabled:hover { background: #1f5361 }
 .hint { margin-top: 0.5rem; color: var(--faint); font-size: 0.85rem }
 .toolbar [role="tab"]:not([aria-selected="true"]) { color: var(--faint) }
 
+.findings { display: grid; grid-template-columns: repeat(2, minmax(0, 1fr)); gap: 1.5rem; margin-top: 0.7rem; animation: appear 0.5s }
+.findings article {
+  display: grid;
+  grid-template-columns: 1fr auto;
+  align-content: start;
+  align-items: center;
+  gap: 0.15rem 0.75rem;
+  padding: 0.55rem 0.9rem 0.7rem;
+  border: 1px solid var(--line);
+  border-radius: 12px;
+  background: var(--panel);
+}
+.findings h3 { font-size: 0.95rem }
+.findings p { grid-column: 1 / -1; color: var(--faint); font-size: 0.85rem; line-height: 1.4 }
+.findings .followed { border-color: var(--coral) }
+.findings .followed h3 { color: #ffb896 }
+.findings article button[aria-pressed="true"]:enabled:is(*, :hover) { background: var(--brass); color: var(--deep) }
+
 @keyframes appear { from { opacity: 0 } }
 
 /* The dials */

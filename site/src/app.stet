@@ -1,3 +1,4 @@
+import ./findings { Findings }
 import ./game
 import ./samples { Samples }
 import ./scorecard { Scorecard }
@@ -18,6 +19,7 @@ view Page() {
       <div class="tray">
         <Samples/>
         if game.walk.stage == :sieved { <Sorting/> }
+        if game.walk.stage == :sieved and not game.sieve.running { <Findings/> }
       </div>
       match game.walk.stage {
         :sieved if game.sieve.running => <Sifting/>

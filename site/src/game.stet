@@ -1,6 +1,7 @@
 // The page's state, and what the controls do to it.
 import router
 import ./recipe { Recipe }
+import ./lures { Lure }
 import ./piles { Weighing, pile_both }
 import ./scene { Scene, sift_seconds }
 import ./sieve { Sieve }
@@ -26,6 +27,7 @@ pub var seconds_looked = 0.0
 
 pub var tray = Tray.loupes
 pub var weighing = Weighing.bulk
+pub var spotlight: Lure? = none
 
 live piled = @tray.sieve.map(sieve => pile_both(@walk.sample, @walk.mix, sieve, @weighing))
 
@@ -61,9 +63,14 @@ pub fn show(tray: Tray) {
 
 pub fn weigh_by(weighing: Weighing) { @weighing = weighing }
 
+pub fn toggle_spotlight(lure: Lure) {
+  @spotlight = if @spotlight == lure { none } else { lure }
+}
+
 pub fn move_on() {
   show(:loupes)
   @weighing = :bulk
+  @spotlight = none
   @walk.move_on()
 }
 
@@ -83,18 +90,22 @@ task time_look {
 
 pub fn prefers_stillness() -> Bool { Window.matches_media("(prefers-reduced-motion: reduce)") }
 
-pub fn scene_of(side: Side) -> Scene {
-  pinch = if side == :beach { @walk.sample } else { @walk.mix }
-  if @piled is some((beach, mix)) {
-    return match side {
-      :beach => Scene { pinch, piles: beach }
-      :mix => Scene { pinch, piles: mix, marks: beach.levels }
-    }
-  }
+// Until they're sieved, the wave is always over one sample or the other.
+live beach_scene = Scene {
+  pinch: @walk.sample,
+  is_covered: @walk.can_mix(),
+  piles: @piled.map(both => both.0),
+  spotlight: @spotlight,
+}
 
-  // Until they're sieved, the wave is always over one sample or the other.
-  Scene {
-    pinch,
-    is_covered: if side == :beach { @walk.can_mix() } else { @walk.stage == :looking },
-  }
+live mix_scene = Scene {
+  pinch: @walk.mix,
+  is_covered: @walk.stage == :looking,
+  piles: @piled.map(both => both.1),
+  marks: @piled.map(both => both.0.levels) else [],
+  spotlight: @spotlight,
+}
+
+pub fn scene_of(side: Side) -> Scene {
+  if side == :beach { @beach_scene } else { @mix_scene }
 }

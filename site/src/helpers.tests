@@ -38,7 +38,7 @@ pub fn mix_and_sieve(tab: BrowserTab, recipe: Recipe) {
   glimpse(tab)
   set_dials(tab, recipe)
   tab.click("Sieve both")
-  wait(6s)
+  tab.click("Skip to the score")
 }
 
 // Water and the loupe's floor are blue-green, and coral and shell are the only things that aren't.

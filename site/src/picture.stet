@@ -3,6 +3,7 @@ import browser
 import ./game { Side }
 import ./grain_art { Pen }
 import ./layout
+import ./lures
 import ./scene { Motion }
 import ./scenery
 import ./sprites { Sprites }
@@ -67,11 +68,19 @@ fn paint(pen: Pen, motion: Motion, sprites: Sprites, seconds: F64, side: Side) {
   pen.global_alpha = motion.loupe_opacity()
   scenery.paint_loupe(pen, motion.field())
   pen.global_alpha = 1
-  if motion.wave() < 1.0 {
-    for i, pose in motion.poses() { sprites.stamp(pen, i, pose) }
-  }
+  if motion.wave() < 1.0 { paint_grains(pen, motion, sprites) }
 
   if motion.wave() > 0.0 {
     water.paint_wave(pen, motion.wave(), seconds, side == :beach)
   }
+}
+
+fn paint_grains(pen: Pen, motion: Motion, sprites: Sprites) {
+  poses = motion.poses()
+  if motion.scene.spotlight is not none { pen.global_alpha = 0.16 }
+  for i, pose in poses { sprites.stamp(pen, i, pose) }
+
+  pen.global_alpha = 1
+  lure = motion.scene.spotlight else return
+  for i in lures.standouts(motion.scene.pinch.grains, lure) { sprites.stamp(pen, i, poses[i]) }
 }

@@ -1,6 +1,7 @@
 // What a sample's picture should show, and how far it has got toward showing it.
 import math { pi }
 import ./layout { Pose, hopper, loupe, sieve_height }
+import ./lures { Lure }
 import ./outline { mix }
 import ./piles { Piles }
 import ./pinch { Pinch }
@@ -22,6 +23,8 @@ pub data Scene {
   piles: Piles? = none,
   // The other sample's levels, to compare with.
   marks: List<F64> = [],
+  // All the other grains are dimmed, to pick these out.
+  spotlight: Lure? = none,
 }
 
 fn Scene.poses(self) -> List<Pose> {

@@ -54,7 +54,7 @@ test "grains are drawn in the tube that counts them, and in no other" {
   tab = open_game()
   mix_and_sieve(tab, Recipe { ..middling, roundness: 20, blend: Blend { coral: 20, shell: 0 } })
   tab.click("By ingredient")
-  wait(2s)
+  wait(5s)
   expect warm_points(tab, 0, 3) > 15 and warm_points(tab, 1, 3) == 0 and warm_points(tab, 2, 3) == 0
   tab.click("By roundness")
   tab.click("Give every grain equal room")

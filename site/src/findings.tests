@@ -1,0 +1,33 @@
+import test_tabs { css, wait }
+import ./helpers { colors_in, is_warm, mix_and_sieve, open_game, turtle_notch }
+import ./recipe { Blend, Recipe }
+
+with test_tabs
+
+test "a mix that's too coarse and too shelly is told what may have led it there" {
+  tab = open_game()
+  mix_and_sieve(tab, Recipe { ..turtle_notch, size: 20, blend: Blend { coral: 2, shell: 14 } })
+  expect tab.texts(css(".findings h3"))
+    == ["The big grains may have fooled you", "The bright chips may have fooled you"]
+
+  // These were worked out apart from the page, from a list of the beach's 108 grains.
+  expect tab.texts(css(".findings p")) == [
+    "The beach's 11 biggest were 10% of its grains, and 18% of the sand in view. Your mix was 21% coarser.",
+    "Shell was 44% of the beach's grains, and gave 80% of its light. Your mix was 70% shell.",
+  ]
+}
+
+test "showing the bright grains dims the rest, until it's turned off or the beach is left" {
+  tab = open_game()
+  mix_and_sieve(tab, Recipe { ..turtle_notch, blend: Blend { coral: 20, shell: 0 } })
+  tab.click("Loupes")
+  for is_dimmed in [true, false, true] {
+    tab.click("Show the bright grains")
+    wait(1.5s)
+    expect colors_in(tab, css("#picture-mix")).any(is_warm) != is_dimmed
+  }
+
+  tab.click("Next beach")
+  wait(1s)
+  expect colors_in(tab, css("#picture-mix")).any(is_warm)
+}

@@ -1,0 +1,77 @@
+// Works out whether a few big or bright grains could have misled the eye, and whether the player's
+// mix leans their way.
+import ./grain { Grain, percent }
+import ./recipe { Mineral }
+import ./texture { measure }
+
+pub type Lure = big | bright
+
+// `absent` means that these grains drew little more than their share of attention.
+pub type Outcome = absent | followed | resisted | opposed
+
+pub data Finding {
+  count: Int,
+  // These two are percentages of the beach's sample: of its grains, and of its area or its light.
+  share: Int,
+  impression: Int,
+  // How far the mix leans toward the lure, as a percentage of width or of the blend.
+  lean: Int,
+  outcome: Outcome,
+}
+
+// A smaller lean than this is a notch of a dial, and a smaller pull is hardly seen.
+const least_lean = 8
+const least_pull = 8
+
+// Roughly what percentage of the light each ingredient throws back, as it's painted.
+table shine(mineral: Mineral) -> Int {
+  :shell => 78
+  :coral => 36
+  :rock  => 3
+}
+
+// The positions of the widest tenth of the grains, or of the shell chips.
+pub fn standouts(grains: [Grain], lure: Lure) -> List<Int> {
+  everyone = List.filled_by(grains.size, index => index)
+  match lure {
+    :big => everyone.sorted_by(index => -grains[index].width)[..grains.size.ceil_div(10)]
+    :bright => everyone.filter(index => grains[index].mineral == :shell)
+  }
+}
+
+fn attention(grain: Grain, lure: Lure) -> Int {
+  grain.width * grain.width * (if lure == :bright { shine(grain.mineral) } else { 1 })
+}
+
+pub fn examine(beach: [Grain], mix: [Grain], lure: Lure) -> Finding {
+  require beach.size > 0 and mix.size > 0
+
+  chosen = standouts(beach, lure)
+  share = percent(chosen.size, beach.size)
+  impression = percent(
+    chosen.sum(index => attention(beach[index], lure)),
+    beach.sum(grain => attention(grain, lure)),
+  )
+  lean = lean_of(beach, mix, lure)
+  Finding {
+    count: chosen.size,
+    share,
+    impression,
+    lean,
+    outcome: outcome_of(impression - share, lean),
+  }
+}
+
+fn lean_of(beach: [Grain], mix: [Grain], lure: Lure) -> Int {
+  (seen, made) = (measure(beach), measure(mix))
+  if lure == :bright { return made.shell - seen.shell }
+
+  gap = percent((made.width - seen.width).abs(), seen.width)
+  if made.width > seen.width { gap } else { -gap }
+}
+
+fn outcome_of(pull: Int, lean: Int) -> Outcome {
+  if pull < least_pull { return :absent }
+  if lean >= least_lean { return :followed }
+  if lean <= -least_lean { :opposed } else { :resisted }
+}

@@ -1,0 +1,42 @@
+import ./grain { Width }
+
+fn grains_of(count: Size, width: Width, mineral: Mineral) -> List<Grain> {
+  List.filled(count, Grain { width, roundness: 50, mineral })
+}
+
+// Nine specks of rock and one big shell chip, whose average width is 500.
+fn beach() -> List<Grain> {
+  grains_of(4, 400, :rock) + grains_of(1, 1400, :shell) + grains_of(5, 400, :rock)
+}
+
+test "one grain in ten can be most of what's seen" {
+  // The chip's area is 196 to the specks' 144, and its light 15,288 to their 432.
+  expect standouts(beach(), :big) == [4] and standouts(beach(), :bright) == [4]
+  expect examine(beach(), beach(), :big)
+    == Finding { count: 1, share: 10, impression: 58, lean: 0, outcome: :resisted }
+  expect examine(beach(), beach(), :bright).impression == 97
+}
+
+test "big grains are blamed only for a mix that's too coarse" {
+  outcomes = [540, 535, 465, 460].map(width => {
+    examine(beach(), grains_of(5, Width(width), :rock), :big).outcome
+  })
+
+  expect outcomes == [:followed, :resisted, :resisted, :opposed]
+}
+
+test "bright grains are blamed only for a mix with too much shell" {
+  outcomes = [4, 3, 1, 0].map(chips => {
+    mix = grains_of(chips, 500, :shell) + grains_of(20 - chips, 500, :coral)
+    examine(beach(), mix, :bright).outcome
+  })
+
+  expect outcomes == [:followed, :resisted, :resisted, :opposed]
+}
+
+test "even sand, and sand with no shell or nothing else, has nothing to blame" {
+  mix = grains_of(10, 900, :shell)
+  expect examine(grains_of(10, 400, :rock), mix, :big).outcome == :absent
+  expect examine(grains_of(10, 400, :rock), mix, :bright).outcome == :absent
+  expect examine(grains_of(10, 400, :shell), mix, :bright).outcome == :absent
+}
