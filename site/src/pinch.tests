@@ -40,5 +40,5 @@ test "the score follows the grains that are there, and not the recipe" {
   var rng = random.new(3)
   beach = pour(middling, edit rng)
   ten_widest = Pinch.of(beach.grains[..10], beach.spots[..10]) else panic("they fitted before")
-  expect judge(beach, ten_widest).size == 0
+  expect judge(beach, ten_widest).of(:size) == 0
 }

@@ -5,7 +5,11 @@ import ./texture { Texture }
 
 pub type Points = Int where 0 <= it <= 100
 
-pub data Score { size: Points, variety: Points, roundness: Points, ingredients: Points }
+// The points lost in each property. A loss goes on past 100, so that of two properties that scored
+// nothing, the worse is still known.
+pub type Loss = Int where it >= 0
+
+pub data Score { size: Loss, variety: Loss, roundness: Loss, ingredients: Loss }
 
 // The gap that scores nothing. Each is about nine notches of its dial, so that the four properties'
 // points can be compared.
@@ -32,25 +36,27 @@ pub fn compare(beach: Texture, mix: Texture) -> Score {
   wider_by = percent((beach.width - mix.width).abs(), min(beach.width, mix.width))
   misplaced = Mineral.all.sum(mineral => (beach.share(mineral) - mix.share(mineral)).abs())
   Score {
-    size: points_for(:size, wider_by),
-    variety: points_for(:variety, (beach.spread - mix.spread).abs()),
-    roundness: points_for(:roundness, (beach.roundness - mix.roundness).abs()),
+    size: loss_for(:size, wider_by),
+    variety: loss_for(:variety, (beach.spread - mix.spread).abs()),
+    roundness: loss_for(:roundness, (beach.roundness - mix.roundness).abs()),
     // A grain of the wrong ingredient is one too many here and one too few there.
-    ingredients: points_for(:ingredients, misplaced.ceil_div(2)),
+    ingredients: loss_for(:ingredients, misplaced.ceil_div(2)),
   }
 }
 
-fn points_for(property: Property, gap: Int) -> Points {
+fn loss_for(property: Property, gap: Int) -> Loss {
   require gap >= 0
 
-  max(0, 100 - 100 * gap / hopeless_gap(property))
+  100 * gap / hopeless_gap(property)
 }
 
-pub proof fn closer_never_scores_less(property: Property, near: Size, far: Size) {
-  claim if near <= far { points_for(property, near) >= points_for(property, far) }
+pub proof fn closer_never_loses_more(property: Property, near: Size, far: Size) {
+  claim if near <= far { loss_for(property, near) <= loss_for(property, far) }
 }
 
-pub fn Score.of(self, property: Property) -> Points {
+pub fn Score.of(self, property: Property) -> Points { max(0, 100 - @loss(property)) }
+
+fn Score.loss(self, property: Property) -> Loss {
   match property {
     :size => @size
     :variety => @variety
@@ -60,11 +66,15 @@ pub fn Score.of(self, property: Property) -> Points {
 }
 
 // The average is rounded down, so that 100 means that all four are.
-pub fn Score.total(self) -> Points { (@size + @variety + @roundness + @ingredients) / 4 }
+pub fn Score.total(self) -> Points {
+  (@of(:size) + @of(:variety) + @of(:roundness) + @of(:ingredients)) / 4
+}
 
 // In a tie, this is the one whose dial comes first.
 pub fn Score.weakest(self) -> Property {
-  claim every property: Property { @of(result) <= @of(property) }
+  claim every property: Property {
+    @of(result) <= @of(property) and @loss(result) >= @loss(property)
+  }
 
-  Property.all.min_by(property => @of(property)) else panic("there are four properties")
+  Property.all.min_by(property => -@loss(property)) else panic("there are four properties")
 }

@@ -3,7 +3,7 @@ const beach = Texture { width: 800, spread: 30, roundness: 50, coral: 50, shell:
 test "each property loses points in proportion to its own gap" {
   mix = Texture { width: 880, spread: 21, roundness: 59, coral: 40, shell: 22, rock: 38 }
   score = compare(beach, mix)
-  expect score == Score { size: 80, variety: 50, roundness: 75, ingredients: 60 }
+  expect Property.all.map(property => score.of(property)) == [80, 50, 75, 60]
   expect score.total() == 66 and score.weakest() == :variety
   expect compare(mix, beach) == score
 }
@@ -13,7 +13,12 @@ test "a hopeless mix scores nothing, and never less" {
   expect compare(beach, mix).total() == 0
 }
 
+test "of two properties that scored nothing, the weaker is the one that was further out" {
+  score = compare(beach, Texture { ..beach, width: 1300, spread: 58 })
+  expect score.of(:size) == 0 and score.of(:variety) == 0 and score.weakest() == :variety
+}
+
 test "a tie for the weakest goes to the first dial" {
-  expect Score { size: 90, variety: 90, roundness: 40, ingredients: 40 }.weakest() == :roundness
+  expect Score { size: 10, variety: 10, roundness: 60, ingredients: 60 }.weakest() == :roundness
   expect compare(beach, beach).weakest() == :size
 }
