@@ -200,3 +200,12 @@ button:not(.primary, .plain, [role="tab"]):enabled:hover { background: #1f5361 }
 i.of-coral, .of-coral::before { background: var(--coral) }
 i.of-shell, .of-shell::before { background: var(--shell) }
 i.of-rock, .of-rock::before { background: var(--rock) }
+
+/* The logbook */
+
+.logbook { --background: var(--panel); --card: var(--panel); --muted: #17424e; --muted-foreground: var(--faint); --row-background: transparent }
+.logbook td { font-size: 1rem; vertical-align: middle }
+.logbook .entry-name { font-family: var(--font-heading); font-size: 1.15rem }
+.logbook .entry-total { color: var(--brass); font-size: 1.15rem; font-weight: 600 }
+.pair { display: flex; gap: 0.5rem }
+.pair canvas { flex: none; width: 7rem; max-width: none }

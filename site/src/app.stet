@@ -1,5 +1,6 @@
 import ./findings { Findings }
 import ./game
+import ./logbook { Logbook, Summary }
 import ./samples { Samples }
 import ./scorecard { Scorecard }
 import ./sorting { Sifting, Sorting }
@@ -16,18 +17,25 @@ view Page() {
       <Trail/>
     </header>
     <div class="bench">
-      <div class="tray">
-        <Samples/>
-        if game.walk.stage == :sieved { <Sorting/> }
-        if game.walk.stage == :sieved and not game.sieve.running { <Findings/> }
-      </div>
+      if game.walk.stage == :home { <Logbook/> } else { <Tray/> }
       match game.walk.stage {
+        :arriving | :looking | :mixing => <Workbench/>
         :sieved if game.sieve.running => <Sifting/>
         :sieved => <Scorecard/>
-        else => <Workbench/>
+        :home => <Summary/>
       }
     </div>
   </main>
+}
+
+view Tray() {
+  <div class="tray">
+    <Samples/>
+    if game.walk.stage == :sieved {
+      <Sorting/>
+      if not game.sieve.running { <Findings/> }
+    }
+  </div>
 }
 
 // A stepping stone for each beach of the walk, which shows its score once it has one.

@@ -1,5 +1,6 @@
 // The page's state, and what the controls do to it.
 import router
+import storage
 import ./recipe { Recipe }
 import ./lures { Lure }
 import ./piles { Weighing, pile_both }
@@ -28,6 +29,9 @@ pub var seconds_looked = 0.0
 pub var tray = Tray.loupes
 pub var weighing = Weighing.bulk
 pub var spotlight: Lure? = none
+
+live best = storage.slot("best-walk", 0)
+pub live best_total = max(@best.value, @walk.total())
 
 live piled = @tray.sieve.map(sieve => pile_both(@walk.sample, @walk.mix, sieve, @weighing))
 
@@ -72,6 +76,10 @@ pub fn move_on() {
   @weighing = :bulk
   @spotlight = none
   @walk.move_on()
+  if @walk.stage == :home {
+    total = @walk.total()
+    @best.change(best => best = max(best, total))
+  }
 }
 
 // A hidden tab gets no frames, so a look isn't used up while nobody can see it.

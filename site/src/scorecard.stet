@@ -28,21 +28,21 @@ pub view Scorecard() {
     <ul class="marks">
       for property in Property.all { <Mark property={property} points={@score.of(property)}/> }
     </ul>
+    if not @is_last { <Forecast/> }
     <div class="actions">
       <button class="primary" on.click={game.move_on()}>
         if @is_last { "Open the logbook" } else { "Next beach" }
       </button>
     </div>
-    if not @is_last { <Forecast/> }
   </section>
 }
 
 pub view Forecast() {
   live score = game.walk.score()
   live reason = if @score.total() == 100 {
-    "since you missed nothing"
+    "since you missed nothing at {game.walk.beach_name()}"
   } else {
-    "which you matched worst here"
+    "which you matched worst at {game.walk.beach_name()}"
   }
 
   <p class="forecast">

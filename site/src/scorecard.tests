@@ -51,7 +51,7 @@ test "the next beach differs most in the property that the card names" {
   tab = open_game()
   mix_and_sieve(tab, Recipe { ..turtle_notch, size: 15, roundness: 12 })
   expect tab.texts(css(".forecast"))
-    == ["Cowrie Cove will differ most in roundness, which you matched worst here."]
+    == ["Cowrie Cove will differ most in roundness, which you matched worst at Turtle Notch."]
   tab.click("Next beach")
   expect tab.is_visible("Cowrie Cove") and tab.value("Grain size") == "10"
   expect tab.value("Where coral ends") == "7" and tab.value("Where rock begins") == "13"
