@@ -6,15 +6,12 @@ import ./recipe { Blend, Mineral, Notch, Property, Recipe, middling, top_notch }
 const shortest_leap = 7
 const longest_drift = 4
 
-// From any notch, there's room to move this far in at least one direction.
-type Stride = Int where 0 <= it <= top_notch / 2
-
 pub fn first_beach(edit rng: Rng) -> Recipe {
   Recipe {
     size: moved(middling.size, 2 + rng.below(6), edit rng),
     variety: moved(middling.variety, 2 + rng.below(6), edit rng),
     roundness: moved(middling.roundness, 2 + rng.below(6), edit rng),
-    blend: reblended(middling.blend, 3 + rng.below(3), edit rng),
+    blend: reblended(middling.blend, commonest(middling.blend), 3 + rng.below(3), edit rng),
   }
 }
 
@@ -24,15 +21,11 @@ pub fn next_beach(last: Recipe, weakest: Property, edit rng: Rng) -> Recipe {
   // The change is too large to miss.
   claim last.distance(result, weakest) >= 7
 
-  size = stride(weakest == :size, edit rng)
-  variety = stride(weakest == :variety, edit rng)
-  roundness = stride(weakest == :roundness, edit rng)
-  ingredients = stride(weakest == :ingredients, edit rng)
   Recipe {
-    size: moved(last.size, size, edit rng),
-    variety: moved(last.variety, variety, edit rng),
-    roundness: moved(last.roundness, roundness, edit rng),
-    blend: reblended(last.blend, ingredients, edit rng),
+    size: next_notch(last.size, weakest == :size, edit rng),
+    variety: next_notch(last.variety, weakest == :variety, edit rng),
+    roundness: next_notch(last.roundness, weakest == :roundness, edit rng),
+    blend: next_blend(last.blend, weakest == :ingredients, edit rng),
   }
 }
 
@@ -42,11 +35,32 @@ pub spec fn varies_most(last: Recipe, next: Recipe, property: Property) -> Bool 
   }
 }
 
-fn stride(is_leap: Bool, edit rng: Rng) -> Stride {
-  if is_leap { shortest_leap + rng.below(4) } else { 1 + rng.below(longest_drift) }
+// A leap may go to the far end of the dial. Shorter ones would keep landing near its middle, and
+// reward a player who left the dials alone.
+fn next_notch(notch: Notch, is_leap: Bool, edit rng: Rng) -> Notch {
+  moved(notch, stride(is_leap, max(notch, top_notch - notch), edit rng), edit rng)
 }
 
-fn moved(notch: Notch, by: Stride, edit rng: Rng) -> Notch {
+// The commonest ingredient has at least a third of the dial, so it always has a leap to give.
+fn next_blend(blend: Blend, is_leap: Bool, edit rng: Rng) -> Blend {
+  amount = stride(is_leap, blend.share(commonest(blend)), edit rng)
+  chosen = Mineral.all[rng.below(3)]
+  giver = if blend.share(chosen) >= amount { chosen } else { commonest(blend) }
+  reblended(blend, giver, amount, edit rng)
+}
+
+fn stride(is_leap: Bool, room: Notch, edit rng: Rng) -> Notch {
+  proved require room >= shortest_leap
+
+  if is_leap {
+    shortest_leap + rng.below(room - shortest_leap + 1)
+  } else {
+    1 + rng.below(longest_drift)
+  }
+}
+
+fn moved(notch: Notch, by: Notch, edit rng: Rng) -> Notch {
+  proved require by <= max(notch, top_notch - notch)
   claim (result - notch).abs() == by
 
   can_rise = notch + by <= top_notch
@@ -54,13 +68,11 @@ fn moved(notch: Notch, by: Stride, edit rng: Rng) -> Notch {
   if can_rise and (not can_fall or rng.below(2) == 0) { notch + by } else { notch - by }
 }
 
-// Moves notches from the commonest ingredient to one of the others. It has at least a third of the
-// dial, which is enough for the shortest leap.
-fn reblended(blend: Blend, by: Stride, edit rng: Rng) -> Blend {
-  claim min(by, shortest_leap) <= blend.distance(result) <= by
+// Moves notches from one ingredient to either of the others.
+fn reblended(blend: Blend, giver: Mineral, amount: Notch, edit rng: Rng) -> Blend {
+  proved require amount <= blend.share(giver)
+  claim blend.distance(result) == amount
 
-  giver = commonest(blend)
-  amount = min(by, blend.share(giver))
   (to_first, to_second) = if rng.below(2) == 0 { (amount, 0) } else { (0, amount) }
   match giver {
     :coral => Blend { coral: blend.coral - amount, shell: blend.shell + to_first }

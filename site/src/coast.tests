@@ -5,7 +5,7 @@ test "the weakest property leaps, and the rest drift" (last: Recipe, weakest: Pr
   next = next_beach(last, weakest, edit rng)
   for property in Property.all {
     distance = last.distance(next, property)
-    expect if property == weakest { 7 <= distance <= 10 } else { 1 <= distance <= 4 }
+    expect if property == weakest { 7 <= distance } else { 1 <= distance <= 4 }
   }
 }
 
@@ -30,4 +30,14 @@ test "a long coast visits both ends of every dial, and beaches rich in each ingr
   for mineral in Mineral.all {
     expect beaches.any(beach => beach.blend.share(mineral) >= 15)
   }
+}
+
+test "a leap from one end of a dial lands anywhere from seven notches to the far end" {
+  var rng = random.new(1), landings = List<Int>()
+  for _ in 0..300 {
+    size = next_beach(Recipe { ..middling, size: 0 }, :size, edit rng).size
+    if not landings.has(size) { landings.push(size) }
+  }
+
+  expect landings.sorted() == List.filled_by(14, i => 7 + i)
 }

@@ -91,7 +91,7 @@ fn paint_thumbnail(canvas: HTMLCanvasElement, pinch: Pinch) {
 table rank(total: Int) -> Str {
   450..=500 => "Honorary parrotfish"
   375..=449 => "Seasoned beachcomber"
-  275..=374 => "Keen paddler"
+  300..=374 => "Keen paddler"
   else      => "Day tripper"
 }
 

@@ -10,7 +10,7 @@ table verdict(total: Points) -> Str {
   100     => "The very same sand"
   90..=99 => "A parrotfish couldn't tell"
   75..=89 => "From just along the shore"
-  55..=74 => "The same island, at least"
+  60..=74 => "The same island, at least"
   else    => "From another ocean"
 }
 
