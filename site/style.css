@@ -22,7 +22,8 @@ body {
   background: radial-gradient(90rem 46rem at 32% 38%, #12404b, var(--deep) 75%) var(--deep);
 }
 
-main { max-width: 90rem; margin: 0 auto; padding: 1rem 1.75rem 2rem; background: none; --border: var(--line) }
+/* The page is no wider than lets a sieved beach fit the window's height. */
+main { max-width: clamp(68rem, 200dvh - 20rem, 100rem); margin: 0 auto; padding: 1rem 1.75rem 2rem; background: none; --border: var(--line) }
 h1, h2, h3, p, figure { margin: 0 }
 h1 { font-size: 1.75rem; font-weight: 500 }
 h2 { font-family: var(--font-heading); font-size: 1.35rem; font-weight: 500 }
@@ -48,11 +49,12 @@ canvas { display: block; width: 100%; aspect-ratio: 1 }
 .actions button { flex: 1; min-height: 2.75rem; white-space: nowrap }
 button:not(.primary, .plain, [role="tab"]) { border-color: var(--line); background: #17424e; color: var(--ink) }
 button:not(.primary, .plain, [role="tab"]):enabled:hover { background: #1f5361 }
-.switch { min-height: 2.75rem; align-items: center; color: var(--faint); font-size: 0.9rem; font-weight: 400 }
+.switch { display: flex; gap: 0.6rem; min-height: 2.75rem; align-items: center; color: var(--faint); font-size: 0.9rem; font-weight: 400 }
 .countdown { display: flex; flex: 1; align-items: center; gap: 0.5rem; font-variant-numeric: tabular-nums; white-space: nowrap }
 .meter { flex: 1; height: 0.4rem; border-radius: 1rem; background: var(--deep) }
 .meter div { height: 100%; border-radius: inherit; background: var(--brass) }
 
+.progress { margin-inline: auto -1rem; color: var(--faint); font-size: 0.9rem }
 .trail { display: flex; gap: 0.9rem; margin: 0; padding: 0; list-style: none }
 .trail li {
   display: grid;
@@ -106,6 +108,12 @@ button:not(.primary, .plain, [role="tab"]):enabled:hover { background: #1f5361 }
   white-space: nowrap;
 }
 
+.field-guide { display: grid; grid-template-columns: repeat(3, 1fr); gap: 1.5rem; margin: 1.5rem 0 0; padding: 0; list-style: none }
+.field-guide li { margin: 0; color: var(--faint); font-size: 0.85rem; line-height: 1.4; text-align: center }
+.field-guide canvas { width: 9rem; margin: 0 auto 0.5rem; aspect-ratio: 3; border-radius: 2rem; background: #2f6c77 }
+.field-guide strong { color: var(--ink) }
+.stage-looking .field-guide { display: none }
+
 /* The columns */
 
 .tally { position: absolute; top: 0; inset-inline: 0; text-align: center; font-size: 0.85rem; animation: appear 0.5s 2.6s backwards }
@@ -119,6 +127,7 @@ button:not(.primary, .plain, [role="tab"]):enabled:hover { background: #1f5361 }
 .tubes .bare :is(strong, small) { opacity: 0.45 }
 .stage-sieved .frame:not(:has(.tubes)) { padding-bottom: 3.44rem }
 .toolbar { display: flex; flex-wrap: wrap; align-items: center; justify-content: space-between; gap: 0 1.5rem; margin-top: 0.5rem }
+.toolbar .switch { min-height: 0 }
 .toolbar [role="tablist"] { margin: 0 }
 .tray [role="tabpanel"] { padding: 0 }
 .hint { margin-top: 0.5rem; color: var(--faint); font-size: 0.85rem }
@@ -209,3 +218,40 @@ i.of-rock, .of-rock::before { background: var(--rock) }
 .logbook .entry-total { color: var(--brass); font-size: 1.15rem; font-weight: 600 }
 .pair { display: flex; gap: 0.5rem }
 .pair canvas { flex: none; width: 7rem; max-width: none }
+
+/* On a tablet, the panel goes under the samples. */
+
+@media (max-width: 62rem) {
+  .bench { grid-template-columns: minmax(0, 1fr); gap: 1rem }
+  .dials, .marks { display: grid; grid-template-columns: repeat(auto-fit, minmax(16rem, 1fr)); column-gap: 2rem }
+  .prompt p { min-height: 0 }
+  .field-guide { display: none }
+}
+
+/* A phone shows one loupe at a time until they're sieved, so both are seen at the same size. */
+
+@media (max-width: 40rem) {
+  main { padding: 0.6rem 0.9rem 1.5rem }
+  main > header { flex-wrap: nowrap; gap: 0.5rem; margin-bottom: 0.5rem }
+  h1 { font-size: 1.1rem; line-height: 1.1 }
+  h2 { font-size: 1.15rem }
+  hgroup p, .progress { display: none }
+  .trail { gap: 0.25rem }
+  .trail li { width: 1.9rem; height: 1.7rem; font-size: 0.75rem }
+  .samples, .findings { grid-template-columns: minmax(0, 1fr); gap: 0.75rem }
+  .sample { width: 100%; max-width: max(18rem, 100dvh - 31rem); margin-inline: auto }
+  .sample figcaption { margin-bottom: 0.25rem }
+  .panel { gap: 0.6rem; padding: 0.8rem 1rem }
+  .dials { gap: 0.35rem }
+  .dial { gap: 0 }
+  .toolbar { gap: 0.75rem }
+  .pair canvas { width: 5.5rem }
+
+  :is(.stage-arriving, .stage-looking) :is(.sample.mix, .dials),
+  .stage-looking .panel .actions,
+  .stage-mixing :is(.sample.beach, .prompt p) { display: none }
+}
+
+@media (prefers-reduced-motion: reduce) {
+  .tally, .tubes, .findings { animation: none }
+}

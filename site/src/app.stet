@@ -1,3 +1,4 @@
+import ./field_guide { FieldGuide }
 import ./findings { Findings }
 import ./game
 import ./logbook { Logbook, Summary }
@@ -34,13 +35,16 @@ view Tray() {
     if game.walk.stage == :sieved {
       <Sorting/>
       if not game.sieve.running { <Findings/> }
+    } else {
+      <FieldGuide/>
     }
   </div>
 }
 
 // A stepping stone for each beach of the walk, which shows its score once it has one.
 view Trail() {
-  <ol class="trail" aria-label="Beach {game.walk.beach_number()} of {beach_count}">
+  <p class="progress">"Beach {game.walk.beach_number()} of {beach_count}"</p>
+  <ol class="trail" aria-label="Scores on this walk">
     for number in 1..=beach_count {
       is_here = number == game.walk.beach_number()
       <li class.here={is_here}>

@@ -68,3 +68,24 @@ test "the ingredients' two thumbs share out the whole blend" {
   tab.type("Where rock begins", "17")
   expect tab.texts(css(".swatch")) == ["Coral 10%", "Shell 75%", "Rock 15%"]
 }
+
+test "a phone shows one loupe at a time, both at one size, and nothing spills sideways" {
+  tab = open_game()
+  tab.resize(360, 740)
+  tab.click("Let the wave draw back")
+  expect not tab.is_visible(css("#picture-mix"))
+  seen_at = tab.bounding_box(css("#picture-beach")).width
+  tab.click("Seen enough")
+  expect not tab.is_visible(css("#picture-beach")) and shows_sand(tab, css("#picture-mix"))
+  expect tab.bounding_box(css("#picture-mix")).width == seen_at
+  expect not tab.overflows_horizontally(css("html"))
+  tab.click("Sieve both")
+  tab.click("Skip to the score")
+  expect tab.is_visible(css("#picture-beach")) and tab.is_visible(css("#picture-mix"))
+  expect not tab.overflows_horizontally(css("html"))
+}
+
+test "the page survives random use" {
+  set_time_limit(120s)
+  open_game().run_random_steps(40)
+}

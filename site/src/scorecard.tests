@@ -53,6 +53,7 @@ test "the next beach differs most in the property that the card names" {
   expect tab.texts(css(".forecast"))
     == ["Cowrie Cove will differ most in roundness, which you matched worst at Turtle Notch."]
   tab.click("Next beach")
+  expect tab.is_visible("Beach 2 of 5")
   expect tab.is_visible("Cowrie Cove") and tab.value("Grain size") == "10"
   expect tab.value("Where coral ends") == "7" and tab.value("Where rock begins") == "13"
   mix_and_sieve(tab, middling)
