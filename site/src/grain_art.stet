@@ -8,6 +8,9 @@ import ./recipe { Mineral }
 
 pub type Pen = CanvasRenderingContext2D
 
+// Fine sand has hundreds of grains to paint, and their facets would be too small to see.
+const narrowest_faceted = 550
+
 data Tint { hue: F64, saturation: F64, lightness: F64 }
 
 fn Tint.lightened(self, by: F64, alpha: F64 = 1.0) -> Text {
@@ -41,7 +44,10 @@ pub fn paint(pen: Pen, grain: Grain) {
   pen.stroke_style = tint.lightened(if grain.mineral == :rock { 26.0 } else { 12.0 }, alpha: 0.5)
   pen.line_width = 0.07
   pen.stroke()
-  paint_facets(pen, shape.corners, 1.0 - F64(grain.roundness) / 100.0, edit rng)
+  if grain.width >= narrowest_faceted {
+    paint_facets(pen, shape.corners, 1.0 - F64(grain.roundness) / 100.0, edit rng)
+  }
+
   match grain.mineral {
     :coral => paint_pits(pen, tint.lightened(-26.0, alpha: 0.5), grain.width, edit rng)
     :shell => paint_ribs(pen, grain.width, edit rng)

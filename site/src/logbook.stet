@@ -84,7 +84,7 @@ fn paint_thumbnail(canvas: HTMLCanvasElement, pinch: Pinch) {
   pen.scale(F64(canvas.width) / layout.side, F64(canvas.height) / layout.side)
   pen.image_smoothing_quality = :high
   scenery.paint_loupe(pen, loupe)
-  sprites = Sprites(pinch.grains)
+  sprites = Sprites(pinch.grains, canvas.width)
   for i, pose in layout.in_field(pinch, loupe) { sprites.stamp(pen, i, pose) }
 }
 

@@ -28,9 +28,10 @@ pub fn outline_of(grain: Grain) -> Outline {
   slimness = between(edit rng, if grain.mineral == :shell { 0.7 } else { 0.78 }, 0.96)
   turn = between(edit rng, 0.0, 2.0 * pi)
   reach = edge.map(point => point.x.hypot(point.y * slimness)).max() else 1.0
+  axis = Point { x: turn.cos() / reach, y: turn.sin() / reach }
   Outline {
-    corners: corners.map(point => posed(point, slimness, turn, reach)),
-    edge: edge.map(point => posed(point, slimness, turn, reach)),
+    corners: corners.map(point => posed(point, slimness, axis)),
+    edge: edge.map(point => posed(point, slimness, axis)),
   }
 }
 
@@ -81,7 +82,8 @@ fn worn(points: [Point], wear: F64) -> List<Point> {
   edge
 }
 
-fn posed(point: Point, slimness: F64, turn: F64, reach: F64) -> Point {
-  (x, y) = (point.x / reach, point.y * slimness / reach)
-  Point { x: x * turn.cos() - y * turn.sin(), y: x * turn.sin() + y * turn.cos() }
+// Narrows a shape, and turns and scales it so that its length lies along `axis`.
+fn posed(point: Point, slimness: F64, axis: Point) -> Point {
+  across = point.y * slimness
+  Point { x: point.x * axis.x - across * axis.y, y: point.x * axis.y + across * axis.x }
 }

@@ -18,8 +18,10 @@ pub fn arrange(grains: [Grain], edit rng: Rng) -> List<Spot> {
   var discs = List<Disc>()
   for index, grain in grains { discs.push(dropped(index, F64(grain.width) / 2.0, edit rng)) }
 
-  for _ in 0..most_shakes {
-    if shake(edit discs) < elbow_room / 2.0 { break }
+  for done in 0..most_shakes {
+    // Pushing too far settles most fields sooner. It keeps a few rattling, so it's eased off.
+    overshoot = max(1.85 - 0.002 * F64(done), 1.5)
+    if shake(edit discs, overshoot) < elbow_room / 2.0 { break }
   }
 
   discs.sort_by(disc => disc.index)
@@ -33,7 +35,7 @@ fn dropped(index: Int, radius: F64, edit rng: Rng) -> Disc {
 }
 
 // Parts each pair that overlaps, and returns the longest push that it gave.
-fn shake(edit discs: List<Disc>) -> F64 {
+fn shake(edit discs: List<Disc>, overshoot: F64) -> F64 {
   // In this order, a disc can only touch the few that come just after it.
   discs.sort_by(disc => (disc.x - disc.radius).to_int_clamped())
 
@@ -41,7 +43,7 @@ fn shake(edit discs: List<Disc>) -> F64 {
   for i in 0..discs.size {
     for j in i + 1..discs.size {
       if discs[j].x - discs[j].radius > discs[i].x + discs[i].radius { break }
-      longest = max(longest, part(edit discs, i, j))
+      longest = max(longest, part(edit discs, i, j, overshoot))
     }
 
     longest = max(longest, keep_in_field(edit discs[i]))
@@ -50,7 +52,7 @@ fn shake(edit discs: List<Disc>) -> F64 {
   longest
 }
 
-fn part(edit discs: List<Disc>, i: Int, j: Int) -> F64 {
+fn part(edit discs: List<Disc>, i: Int, j: Int, overshoot: F64) -> F64 {
   dx = discs[j].x - discs[i].x
   dy = discs[j].y - discs[i].y
   reach = discs[i].radius + discs[j].radius
@@ -58,8 +60,8 @@ fn part(edit discs: List<Disc>, i: Int, j: Int) -> F64 {
 
   distance = max((dx * dx + dy * dy).sqrt(), 0.001)
 
-  // Pushing too far settles the whole field sooner, and the smaller grain gives more of the way.
-  push = 1.6 * (reach - distance) / distance / reach
+  // The smaller grain gives more of the way.
+  push = overshoot * (reach - distance) / distance / reach
   discs[i].x -= dx * push * discs[j].radius
   discs[i].y -= dy * push * discs[j].radius
   discs[j].x += dx * push * discs[i].radius

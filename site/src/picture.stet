@@ -4,7 +4,7 @@ import ./game { Side }
 import ./grain_art { Pen }
 import ./layout
 import ./lures
-import ./scene { Motion }
+import ./scene { Motion, Scene }
 import ./scenery
 import ./sprites { Sprites }
 import ./water
@@ -21,32 +21,33 @@ pub view Picture(side: Side, label: Str) {
 fn animate(canvas: HTMLCanvasElement, side: Side) {
   pen = canvas.get_context("2d") else return
   var motion = Motion(game.scene_of(side))
-  var sprites = Sprites(motion.scene.pinch.grains)
+  var sprites = sprites_for(motion.scene, canvas)
   var last_frame = await Window.next_frame()
-  var needs_paint = true
   loop {
     now = await Window.next_frame()
-    is_calm = game.prefers_stillness()
     scene = game.scene_of(side)
-    if scene != motion.scene {
-      if scene.pinch != motion.scene.pinch { sprites = Sprites(scene.pinch.grains) }
-      motion.show(scene)
-      needs_paint = true
-    }
+    is_stale = fit_to_screen(canvas, pen) or scene.pinch != motion.scene.pinch
+    if is_stale { sprites = sprites_for(scene, canvas) }
 
-    was_resized = fit_to_screen(canvas, pen)
+    is_calm = game.prefers_stillness()
     is_rippling = scene.is_covered and not is_calm
-    if needs_paint or was_resized or is_rippling or not motion.is_still() {
-      motion.advance(if is_calm { 60.0 } else { (now - last_frame) / 1000.0 })
+    if is_stale or is_rippling or scene != motion.scene or not motion.is_still() {
+      motion.show(scene)
+      if is_calm { motion.finish() } else { motion.advance((now - last_frame) / 1000.0) }
       paint(pen, motion, sprites, if is_calm { 0.0 } else { now / 1000.0 }, side)
     }
 
-    (last_frame, needs_paint) = (now, false)
+    last_frame = now
   }
 }
 
+// A little finer than the canvas keeps their edges crisp when they land between pixels.
+fn sprites_for(scene: Scene, canvas: HTMLCanvasElement) -> Sprites {
+  Sprites(scene.pinch.grains, min(canvas.width * 5 / 4, 900))
+}
+
 // Gives the canvas a pixel for each of the screen's. Returns true if that wiped it.
-pub fn fit_to_screen(canvas: HTMLCanvasElement, pen: Pen) -> Bool {
+fn fit_to_screen(canvas: HTMLCanvasElement, pen: Pen) -> Bool {
   pixels = (F64(canvas.client_width) * window.device_pixel_ratio).round().to_int_clamped(1, 1200)
   if pixels == canvas.width and pixels == canvas.height { return false }
 

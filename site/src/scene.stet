@@ -69,6 +69,8 @@ pub fn Motion.advance(edit self, seconds: F64) {
   if @elapsed >= duration { @journey = :resting }
 }
 
+pub fn Motion.finish(edit self) { @advance(sift_seconds) }
+
 pub fn Motion.is_still(self) -> Bool {
   @journey is :resting and @tide == F64(Int(@scene.is_covered))
 }

@@ -1,11 +1,10 @@
 // Each grain of a pinch is painted once, on a sheet, and then stamped wherever it has got to.
 import browser
-import ./grain { Grain }
+import ./grain { Grain, field_radius }
 import ./grain_art { Pen }
 import ./layout { Pose }
 
 const sheet_width = 1280.0
-const pixels_per_micrometer = 0.075
 
 // A cell is this much wider than its grain, to hold the shadow.
 const margin = 1.2
@@ -14,8 +13,10 @@ type Cell { x: F64, y: F64, side: F64 }
 
 pub type Sprites { sheet: HTMLCanvasElement, cells: List<Cell> }
 
-pub fn Sprites.new(grains: [Grain]) -> Sprites {
-  cells = shelved(grains)
+// `field_pixels` is how wide the loupe's field would be on the sheet. Painting is most of the cost
+// of turning a dial, so a sheet should be no finer than its canvas needs.
+pub fn Sprites.new(grains: [Grain], field_pixels: Int) -> Sprites {
+  cells = shelved(grains, F64(field_pixels) / F64(2 * field_radius))
   sheet = document.create_element("canvas")
   sheet.width = sheet_width
   sheet.height = cells.map(cell => cell.y + cell.side).max() else 1.0
@@ -32,7 +33,7 @@ pub fn Sprites.new(grains: [Grain]) -> Sprites {
   Sprites { sheet, cells }
 }
 
-fn shelved(grains: [Grain]) -> List<Cell> {
+fn shelved(grains: [Grain], pixels_per_micrometer: F64) -> List<Cell> {
   var cells = List<Cell>(), x = 0.0, y = 0.0, bottom = 0.0
   for grain in grains {
     side = (F64(grain.width) * pixels_per_micrometer * margin).ceil()
