@@ -55,7 +55,7 @@ button:not(.primary, .plain, [role="tab"]):enabled:hover { background: #1f5361 }
 .meter div { height: 100%; border-radius: inherit; background: var(--brass) }
 
 .progress { margin-inline: auto -1rem; color: var(--faint); font-size: 0.9rem }
-.trail { display: flex; gap: 0.9rem; margin: 0; padding: 0; list-style: none }
+.trail { display: flex; flex: none; gap: 0.9rem; margin: 0; padding: 0; list-style: none }
 .trail li {
   display: grid;
   place-items: center;
@@ -224,18 +224,19 @@ i.of-rock, .of-rock::before { background: var(--rock) }
 @media (max-width: 62rem) {
   .bench { grid-template-columns: minmax(0, 1fr); gap: 1rem }
   .dials, .marks { display: grid; grid-template-columns: repeat(auto-fit, minmax(16rem, 1fr)); column-gap: 2rem }
+  main > header { flex-wrap: nowrap }
   .prompt p { min-height: 0 }
-  .field-guide { display: none }
+  .field-guide, .progress { display: none }
 }
 
 /* A phone shows one loupe at a time until they're sieved, so both are seen at the same size. */
 
 @media (max-width: 40rem) {
   main { padding: 0.6rem 0.9rem 1.5rem }
-  main > header { flex-wrap: nowrap; gap: 0.5rem; margin-bottom: 0.5rem }
+  main > header { gap: 0.5rem; margin-bottom: 0.5rem }
   h1 { font-size: 1.1rem; line-height: 1.1 }
   h2 { font-size: 1.15rem }
-  hgroup p, .progress { display: none }
+  hgroup p { display: none }
   .trail { gap: 0.25rem }
   .trail li { width: 1.9rem; height: 1.7rem; font-size: 0.75rem }
   .samples, .findings { grid-template-columns: minmax(0, 1fr); gap: 0.75rem }

@@ -1,4 +1,7 @@
 import random
+import ./scoop { scoop }
+import ./score { compare }
+import ./texture { measure }
 
 test "the weakest property leaps, and the rest drift" (last: Recipe, weakest: Property, seed: u32) {
   var rng = random.new(seed)
@@ -7,6 +10,17 @@ test "the weakest property leaps, and the rest drift" (last: Recipe, weakest: Pr
     distance = last.distance(next, property)
     expect if property == weakest { 7 <= distance } else { 1 <= distance <= 4 }
   }
+}
+
+test "it's the weakest that differs most in the grains too, and not only on the dials" (
+  last: Recipe,
+  weakest: Property,
+  seed: u32,
+) {
+  var rng = random.new(seed)
+  next = next_beach(last, weakest, edit rng)
+  before = measure(scoop(last, edit rng))
+  expect compare(before, measure(scoop(next, edit rng))).weakest() == weakest
 }
 
 test "the first beach is never matched by leaving a dial alone" (seed: u32) {

@@ -27,11 +27,7 @@ pub view Dials() {
       high="Smooth"
       on.turn={game.set_dials(Recipe { ..@dials, roundness: value })}
     />
-    <BlendDial
-      blend={@dials.blend}
-      key={game.walk.beach_name()}
-      on.turn={game.set_dials(Recipe { ..@dials, blend: value })}
-    />
+    <BlendDial blend={@dials.blend} on.turn={game.set_dials(Recipe { ..@dials, blend: value })}/>
   </fieldset>
 }
 

@@ -1,9 +1,9 @@
 // The page's state, and what the controls do to it.
 import router
 import storage
-import ./recipe { Recipe }
 import ./lures { Lure }
 import ./piles { Weighing, pile_both }
+import ./recipe { Recipe }
 import ./scene { Scene, sift_seconds }
 import ./sieve { Sieve }
 import ./walk { Walk }
@@ -18,8 +18,8 @@ pub table Tray | label: Str      | sieve: Sieve? {
   minerals     | "By ingredient" | some(:mineral)
 }
 
-pub const first_look_seconds = 8
-pub const second_look_seconds = 4
+const first_look_seconds = 8
+const second_look_seconds = 4
 
 // An address such as /?seed=7 starts at the same beach for everyone.
 pub var walk = Walk(router.query("seed")?.to_int() else Random.below(1_000_000_000))
@@ -52,6 +52,7 @@ pub fn look_away() { @walk.look_away() }
 pub action sieve() {
   skip if running
 
+  if @walk.stage != :mixing { return }
   @walk.sieve()
   if not prefers_stillness() { await sleep(1.4s) }
   @tray = :sizes

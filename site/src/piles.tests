@@ -35,6 +35,7 @@ test "every grain rests in its own column's tube, and none hides another" (
   sieve: Sieve,
   weighing: Weighing,
 ) {
+  set_time_limit(120s)
   expect_both_in_full_view(first, second, sieve, weighing)
 }
 

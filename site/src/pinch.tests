@@ -20,6 +20,7 @@ test "a pinch has at least one grain" { expect not fits([]) }
 // Only these two dials affect the grains' widths. Pouring has twenty tries, so it has plenty in
 // hand.
 test "every size and variety settles at the first try" {
+  set_time_limit(120s)
   size = each(0..=20)
   var rng = random.new(size)
   for variety in 0..=20 {

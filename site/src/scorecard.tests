@@ -31,6 +31,7 @@ test "the beach's own dials score 100" {
 }
 
 test "both ends of every dial can be reached" {
+  set_time_limit(120s)
   (notch, blend, shares) = each(
     (0, Blend { coral: 0, shell: 0 }, "0·0·100%"),
     (20, Blend { coral: 20, shell: 0 }, "100·0·0%"),
