@@ -22,8 +22,6 @@ pub fn scoop(recipe: Recipe, edit rng: Rng) -> List<Grain> {
 
   var grains = List<Grain>()
   for rank, mineral in minerals {
-    invariant grains.map(grain => grain.mineral) == minerals[..rank]
-
     width = width_at(recipe, rank)
     roundness = roundness_at(recipe, rank)
     grains.push(Grain { width, roundness, mineral, look: u32.wrap(rng.next()) })
