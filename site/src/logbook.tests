@@ -1,5 +1,6 @@
 import test_tabs { BrowserTab, css }
-import ./helpers { glimpse, mix_and_sieve, open_game, turtle_notch }
+import ./helpers { expect_loupe_of, glimpse, mix_and_sieve, open_game, seed, turtle_notch }
+import ./walk { Walk }
 
 with test_tabs
 
@@ -33,6 +34,7 @@ test "the logbook has each beach's card, and adds them up" {
   }
 
   expect tab.count(css(".logbook canvas")) == 10
+  expect_loupe_of(tab, css(`canvas[aria-label="Turtle Notch"]`), Walk(seed).sample)
   expect numbers(tab, ".trail strong") == totals and numbers(tab, ".total") == [totals.sum()]
   expect numbers(tab, ".points") == List.filled_by(4, i => (cards.sum(card => card[i]) + 2) / 5)
 

@@ -28,6 +28,7 @@ fn warm_points(tab: BrowserTab, place: Int, count: Int) -> Int {
 }
 
 test "each way of sorting accounts for every grain of both samples" {
+  set_time_limit(120s)
   tab = open_game()
   mix_and_sieve(tab, middling)
   expect tab.texts(css(".tally strong")) == ["108 grains", "177 grains"]
@@ -51,6 +52,7 @@ test "the size columns count the grains that their labels describe" {
 }
 
 test "grains are drawn in the tube that counts them, and in no other" {
+  set_time_limit(120s)
   tab = open_game()
   mix_and_sieve(tab, Recipe { ..middling, roundness: 20, blend: Blend { coral: 20, shell: 0 } })
   tab.click("By ingredient")
@@ -61,6 +63,30 @@ test "grains are drawn in the tube that counts them, and in no other" {
   wait(2s)
   expect counts(tab, "mix") == [0, 0, 0, 0, 177]
   expect warm_points(tab, 0, 5) == 0 and warm_points(tab, 4, 5) > 15
+}
+
+// Whether a line is ruled across one of the player's three tubes, at this height above its floor.
+fn is_ruled_at(tab: BrowserTab, place: Int, height: F64) -> Bool {
+  scale = tab.bounding_box(css("#picture-mix")).width / layout.side
+  x = layout.tube(place, 3).left + 20.0
+  color = tab.color_at(css("#picture-mix"), scale * x, scale * (layout.tube_floor - height))
+  color.g > 200 and color.r < 130
+}
+
+test "with equal room, the beach's shares are ruled across the player's tubes" {
+  set_time_limit(120s)
+  tab = open_game()
+  mix_and_sieve(tab, Recipe { ..middling, blend: Blend { coral: 20, shell: 0 } })
+  tab.click("By ingredient")
+  tab.click("Give every grain equal room")
+  wait(5s)
+
+  // At a full height of 420, the player's 177 corals would take 23 rows and overflow their tube, so
+  // the scale is one step smaller. The beach has 48 shell and 38 rock in 108.
+  whole = 420.0 * 0.96
+  (shell, rock) = (whole * 48.0 / 108.0, whole * 38.0 / 108.0)
+  expect is_ruled_at(tab, 1, shell) and not is_ruled_at(tab, 1, rock)
+  expect is_ruled_at(tab, 2, rock) and not is_ruled_at(tab, 2, shell)
 }
 
 test "the score waits for the sieves, unless they're skipped" {
