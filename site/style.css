@@ -94,7 +94,11 @@ button:not(.primary, .plain, [role="tab"]):enabled:hover { background: #1f5361 }
 
 .sample figcaption { margin-bottom: 0.6rem; color: var(--ink); text-align: center }
 .looking { max-width: 19rem; margin: 0.75rem auto 0; gap: 1rem }
-.frame { position: relative }
+.frame { position: relative; margin-inline: auto; scroll-margin-block: 0.5rem }
+
+/* A loupe and the timer under it fit the window's height. The mix is kept to the same size. */
+main:not(.stage-sieved) .frame { max-width: calc(100svh - 4.75rem) }
+
 .afloat {
   position: absolute;
   margin-top: -32%;
@@ -251,6 +255,19 @@ i.of-rock, .of-rock::before { background: var(--rock) }
   :is(.stage-arriving, .stage-looking) :is(.sample.mix, .dials),
   .stage-looking .panel .actions,
   .stage-mixing :is(.sample.beach, .prompt p) { display: none }
+}
+
+/* A phone on its side also shows one loupe at a time, which stays in view beside the dials. */
+
+@media (orientation: landscape) and (min-width: 34rem) and (max-height: 40rem) {
+  :is(.stage-arriving, .stage-looking, .stage-mixing) .bench { grid-template-columns: minmax(0, 1fr) minmax(17.5rem, 0.8fr) }
+  .stage-mixing .tray { position: sticky; top: 0.5rem }
+  main:not(.stage-sieved) :is(.samples, .dials) { grid-template-columns: minmax(0, 1fr) }
+  .dials { gap: 0.35rem }
+
+  :is(.stage-arriving, .stage-looking) .sample.mix,
+  .stage-mixing :is(.sample.beach, .prompt p),
+  .field-guide, hgroup p { display: none }
 }
 
 @media (prefers-reduced-motion: reduce) {

@@ -28,7 +28,7 @@ view Sample(side: Side, title: Str, children: view()) {
 
   <figure class="sample {side.name}">
     <figcaption><h2>{title}</h2></figcaption>
-    <div class="frame">
+    <div id="frame-{side.name}" class="frame">
       <Picture side={side} label="{title}: {@state}"/>
       if @scene.piles is some(piles) {
         <ColumnLabels grains={@scene.pinch.grains} sieve={piles.sieve} side={side}/>
@@ -61,6 +61,15 @@ view ColumnLabels(grains: [Grain], sieve: Sieve, side: Side) {
 // This is well away from the Sieve button, which a click that comes just too late could land on.
 view Looking() {
   live seconds_left = max(F64(game.look_seconds) - game.seconds_looked, 0.0)
+
+  // The page may be scrolled to the dials, and the timer won't wait while it's scrolled back.
+  task keep_in_view {
+    await next_draw()
+    loop {
+      Window.scroll_into_view("frame-beach")
+      await Window.wait_for(["resize"])
+    }
+  }
 
   <div class="actions looking">
     if not game.is_unhurried {
