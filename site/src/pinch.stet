@@ -4,7 +4,7 @@ import ./grain { Grain, field_radius }
 import ./packing { Spot }
 import ./recipe { Recipe }
 import ./scoop { is_scoop_of }
-import ./score { Score }
+import ./score { Score, is_score_of }
 import ./texture { measure }
 
 const most_tries = 20
@@ -57,5 +57,7 @@ pub fn pour(recipe: Recipe, edit rng: Rng) -> Pinch {
 }
 
 pub fn judge(beach: Pinch, mix: Pinch) -> Score {
+  claim is_score_of(result, measure(beach.grains), measure(mix.grains))
+
   score.compare(measure(beach.grains), measure(mix.grains))
 }

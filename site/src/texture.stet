@@ -29,6 +29,32 @@ pub fn measure(grains: [Grain]) -> Texture {
   }
 }
 
+// Each measure is an average over all of the grains, to the nearest whole number.
+pub proof fn every_grain_counts_once(grains: [Grain]) {
+  require grains.size > 0
+  claim if measure(grains) returns texture { is_texture_of(texture, grains) }
+}
+
+spec fn is_texture_of(texture: Texture, grains: [Grain]) -> Bool {
+  total_width = grains.sum(grain => Int(grain.width))
+  total_gap = grains.sum(grain => (grain.width - texture.width).abs())
+  is_nearest(texture.width, total_width, grains.size)
+    and is_nearest(texture.spread, 100 * total_gap, total_width)
+    and is_nearest(texture.roundness, grains.sum(grain => grain.roundness), grains.size)
+    and is_share_of(texture.coral, grains, :coral)
+    and is_share_of(texture.shell, grains, :shell)
+    and is_share_of(texture.rock, grains, :rock)
+}
+
+spec fn is_share_of(share: Int, grains: [Grain], mineral: Mineral) -> Bool {
+  is_nearest(share, 100 * grains.count(grain => grain.mineral == mineral), grains.size)
+}
+
+// Whether `whole` is within a half of top / bottom. An exact half goes up.
+spec fn is_nearest(whole: Int, top: Int, bottom: Int) -> Bool {
+  -bottom < 2 * (whole * bottom - top) <= bottom
+}
+
 fn spread_of(widths: [Int]) -> Int {
   total = widths.sum()
   average = rounded(total, widths.size)

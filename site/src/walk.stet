@@ -5,7 +5,8 @@ import ./grain { rounded }
 import ./pinch { Pinch, judge, pour }
 import ./recipe { Property, Recipe, middling }
 import ./scoop { is_scoop_of }
-import ./score { Score }
+import ./score { Score, is_score_of }
+import ./texture { measure }
 
 pub const beach_count = 5
 const looks_per_beach = 2
@@ -15,7 +16,11 @@ pub type Stage = arriving | looking | mixing | sieved | home
 // A visit keeps the two pinches and not their score, so the score can only come from their grains.
 pub data Visit { name: Text, sample: Pinch, mix: Pinch }
 
-pub fn Visit.score(self) -> Score { judge(@sample, @mix) }
+pub fn Visit.score(self) -> Score {
+  claim is_score_of(result, measure(@sample.grains), measure(@mix.grains))
+
+  judge(@sample, @mix)
+}
 
 pub type Walk {
   rng: Rng,
@@ -55,15 +60,17 @@ pub fn Walk.beach_number(self) -> Int {
   if @stage is :sieved | :home { @visits.size } else { @visits.size + 1 }
 }
 
-pub fn Walk.score(self) -> Score { judge(@sample, @mix) }
+pub fn Walk.score(self) -> Score {
+  claim is_score_of(result, measure(@sample.grains), measure(@mix.grains))
 
-// Whatever beach a walk has come to, setting the dials to its recipe scores 100.
-pub proof fn every_beach_can_be_matched(walk: Walk) {
-  claim if walk.dials == walk.beach { walk.score().total() == 100 }
+  // Whatever beach a walk has come to, setting the dials to its recipe scores 100.
+  claim if @dials == @beach { result.total() == 100 }
 
-  if walk.dials == walk.beach {
-    scoop.scoops_have_one_texture(walk.beach, walk.sample.grains, walk.mix.grains)
+  proof if @dials == @beach {
+    scoop.scoops_have_one_texture(@beach, @sample.grains, @mix.grains)
   }
+
+  judge(@sample, @mix)
 }
 
 pub fn Walk.can_mix(self) -> Bool { @stage is :arriving | :mixing }
