@@ -41,8 +41,54 @@ pub type Walk {
     :home => @visits.size == beach_count
     else => @visits.size < beach_count
   }
+  // A beach can always be looked at, and so it can always be finished.
+  claim if @stage == :arriving { @looks_left == looks_per_beach }
+  // The card on the table is the last one in the log.
+  claim if @stage is :sieved | :home {
+    identical(@visits[@visits.size - 1].sample, @sample)
+      and identical(@visits[@visits.size - 1].mix, @mix)
+  }
+  // The log grows by one as a beach is sieved. Nothing else changes it, until the next walk.
+  claim every pub method {
+    if old @stage == :home and @stage != :home {
+      @visits.is_empty()
+    } else if old @stage == :mixing and @stage == :sieved {
+      identical(@visits, old @visits + [Visit { name: @beach_name(), sample: @sample, mix: @mix }])
+    } else {
+      identical(@visits, old @visits)
+    }
+  }
+  claim every pub method { @stage == old @stage or may_follow(old @stage, @stage) }
+  // Only moving on leaves a sieved beach, so it can't be mixed again or logged twice.
+  claim every pub method except [move_on] {
+    if old @stage is :sieved | :home { identical(self, old self) }
+  }
+  // Until then it's the same pinch, so the one that's scored is the one that was seen.
+  claim every pub method except [move_on] {
+    @beach == old @beach and identical(@sample, old @sample) and @milestone == old @milestone
+  }
+  // Only the dials change the player's pinch.
+  claim every pub method except [move_on, set_dials] {
+    @dials == old @dials and identical(@mix, old @mix)
+  }
+  // Each look is paid for, and none is given back.
+  claim every pub method except [move_on] {
+    @looks_left == old @looks_left - Int(@stage == :looking and old @stage != :looking)
+  }
+
+spec fn may_follow(stage: Stage, next: Stage) -> Bool {
+  match stage {
+    :arriving => next == :looking
+    :looking => next == :mixing
+    :mixing => next is :looking | :sieved
+    :sieved => next is :arriving | :home
+    :home => next == :arriving
+  }
+}
 
 pub fn Walk.new(seed: Int) -> Walk {
+  claim result.stage == :arriving and result.visits.is_empty()
+
   var rng = random.new(seed)
   beach = coast.first_beach(edit rng)
   sample = pour(beach, edit rng)
@@ -76,19 +122,23 @@ pub fn Walk.score(self) -> Score {
 pub fn Walk.can_mix(self) -> Bool { @stage is :arriving | :mixing }
 
 pub fn Walk.look(edit self) {
+  claim if old @stage is :arriving | :mixing and old @looks_left > 0 { @stage == :looking }
+
   if not @can_mix() or @looks_left == 0 { return }
   @looks_left -= 1
   @stage = :looking
 }
 
 pub fn Walk.look_away(edit self) {
+  claim if old @stage == :looking { @stage == :mixing } else { identical(self, old self) }
+
   if @stage == :looking { @stage = :mixing }
 }
 
 // Pours a fresh pinch, even if the dials haven't moved.
 pub fn Walk.set_dials(edit self, dials: Recipe) {
-  claim if old @can_mix() { @dials == dials } else { identical(self, old self) }
-  claim @beach == old @beach and identical(@sample, old @sample)
+  claim if old @stage is :arriving | :mixing { @dials == dials } else { identical(self, old self) }
+  claim @stage == old @stage
 
   if not @can_mix() { return }
   @mix = pour(dials, edit @rng)
@@ -111,14 +161,33 @@ pub fn Walk.sieve(edit self) {
   @stage = :sieved
 }
 
+// From the start of any beach, there are moves that sieve it with the dials at its recipe.
+pub proof fn every_beach_can_be_matched(walk: Walk) {
+  claim if walk.stage == :arriving and matched(walk) returns played {
+    played.stage == :sieved and played.beach == walk.beach and played.dials == walk.beach
+  }
+}
+
+// Only the lemma above calls this.
+fn matched(take walk: Walk) -> Walk {
+  var played = walk
+  played.look()
+  played.look_away()
+  played.set_dials(copy played.beach)
+  played.sieve()
+  played
+}
+
 // Goes on to the next beach, or home after the last, or from home to the start of a new walk.
 pub fn Walk.move_on(edit self) {
   spec is_leaving =
     old @stage == :home or (old @stage == :sieved and old @visits.size < beach_count)
   claim if is_leaving {
     @stage == :arriving and varies_most(old @beach, @beach, (old @score()).weakest())
+  } else if old @stage == :sieved {
+    identical(self, Walk { ..old self, stage: :home })
   } else {
-    @beach == old @beach
+    identical(self, old self)
   }
 
   match @stage {
