@@ -16,10 +16,7 @@ pub fn first_beach(edit rng: Rng) -> Recipe {
 }
 
 pub fn next_beach(last: Recipe, weakest: Property, edit rng: Rng) -> Recipe {
-  claim varies_most(last, result, weakest)
-
-  // The change is too large to miss.
-  claim last.distance(result, weakest) >= 7
+  claim varies_most(last, result, weakest) and leaps_only_in(last, result, weakest)
 
   Recipe {
     size: next_notch(last.size, weakest == :size, edit rng),
@@ -32,6 +29,14 @@ pub fn next_beach(last: Recipe, weakest: Property, edit rng: Rng) -> Recipe {
 pub spec fn varies_most(last: Recipe, next: Recipe, property: Property) -> Bool {
   every other: Property {
     other == property or last.distance(next, other) < last.distance(next, property)
+  }
+}
+
+// That change is too large to miss, and no other property stays just as it was.
+pub spec fn leaps_only_in(last: Recipe, next: Recipe, property: Property) -> Bool {
+  every other: Property {
+    notches = last.distance(next, other)
+    if other == property { notches >= 7 } else { 1 <= notches <= 4 }
   }
 }
 

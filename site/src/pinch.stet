@@ -11,11 +11,24 @@ const most_tries = 20
 
 // Every grain is in full view: none is cut off by the rim, and none lies under another.
 pub type Pinch { pub readonly grains: List<Grain>, pub readonly spots: List<Spot> }
-  claim @grains.size > 0 and @spots.size == @grains.size
-  claim every i in 0..@grains.size { is_in_field(@grains[i], @spots[i]) }
-  claim every i in 0..@grains.size {
-    every j in 0..i { are_apart(@grains[i], @spots[i], @grains[j], @spots[j]) }
-  }
+  claim is_in_full_view(@grains, @spots)
+
+// This shares nothing with the two checks below, so that a slip in one of them can't change it too.
+spec fn is_in_full_view(grains: [Grain], spots: [Spot]) -> Bool {
+  grains.size > 0
+    and spots.size == grains.size
+    and (every i in 0..grains.size {
+      squared_span(spots[i], Spot { x: 0, y: 0 }) <= (12_000 - grains[i].width).power(2)
+    })
+    and every i in 0..grains.size {
+      every j in 0..i {
+        squared_span(spots[i], spots[j]) >= (grains[i].width + grains[j].width).power(2)
+      }
+    }
+}
+
+// The square of twice the distance between two spots.
+spec fn squared_span(a: Spot, b: Spot) -> Int { 4 * ((a.x - b.x).power(2) + (a.y - b.y).power(2)) }
 
 // These two double every length, so as to work with widths and not their halves.
 fn is_in_field(grain: Grain, spot: Spot) -> Bool {
@@ -31,6 +44,7 @@ fn are_apart(a: Grain, at_a: Spot, b: Grain, at_b: Spot) -> Bool {
 
 // Returns none if any grain would be partly hidden.
 pub fn Pinch.of(grains: [Grain], spots: [Spot]) -> Pinch? {
+  claim (result is not none) == is_in_full_view(grains, spots)
   claim if result is some(pinch) { pinch.grains == grains and pinch.spots == spots }
 
   if grains.is_empty() or spots.size != grains.size { return none }

@@ -31,6 +31,8 @@ pub fn Blend.share(self, mineral: Mineral) -> Notch {
 
 // How many notches have to change ingredient to turn one blend into the other.
 pub fn Blend.distance(self, other: Blend) -> Int {
+  claim result == Mineral.all.sum(mineral => max(other.share(mineral) - @share(mineral), 0))
+
   coral = other.coral - @coral
   shell = other.shell - @shell
   (coral.abs() + shell.abs() + (coral + shell).abs()) / 2

@@ -97,9 +97,12 @@ pub fn Score.total(self) -> Points {
 
 // In a tie, this is the one whose dial comes first.
 pub fn Score.weakest(self) -> Property {
+  spec losses = [@size, @variety, @roundness, @ingredients]
   claim every property: Property {
-    @of(result) <= @of(property) and @loss(result) >= @loss(property)
+    @of(result) <= @of(property) and losses[Int(result)] >= losses[Int(property)]
   }
+
+  claim every earlier in 0..Int(result) { losses[earlier] < losses[Int(result)] }
 
   Property.all.min_by(property => -@loss(property)) else panic("there are four properties")
 }

@@ -1,6 +1,6 @@
 // A walk is one game: five beaches, each of which is glimpsed, mixed and sieved.
 import random { Rng }
-import ./coast { varies_most }
+import ./coast { leaps_only_in, varies_most }
 import ./grain { rounded }
 import ./pinch { Pinch, judge, pour }
 import ./recipe { Property, Recipe, middling }
@@ -183,7 +183,10 @@ pub fn Walk.move_on(edit self) {
   spec is_leaving =
     old @stage == :home or (old @stage == :sieved and old @visits.size < beach_count)
   claim if is_leaving {
-    @stage == :arriving and varies_most(old @beach, @beach, (old @score()).weakest())
+    weakest = (old @score()).weakest()
+    @stage == :arriving
+      and varies_most(old @beach, @beach, weakest)
+      and leaps_only_in(old @beach, @beach, weakest)
   } else if old @stage == :sieved {
     identical(self, Walk { ..old self, stage: :home })
   } else {
