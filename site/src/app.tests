@@ -1,6 +1,5 @@
 import test_tabs { css, role, wait }
-import ./helpers { colors_in, expect_loupe_of, glimpse, open_game, seed, shows_sand }
-import ./walk { Walk }
+import ./helpers { colors_in, glimpse, open_game, shows_sand }
 
 with test_tabs
 
@@ -14,15 +13,6 @@ test "the wave covers the beach except during a look, when it covers the mix" {
   tab.click("Seen enough")
   expect not shows_sand(tab, beach) and shows_sand(tab, mix)
   expect tab.is_focused("Grain size")
-}
-
-test "the loupes show the very grains that are scored" {
-  tab = open_game()
-  wait(1s)
-  expect_loupe_of(tab, css("#picture-mix"), Walk(seed).mix)
-  tab.click("Let the wave draw back")
-  wait(1.5s)
-  expect_loupe_of(tab, css("#picture-beach"), Walk(seed).sample)
 }
 
 test "the first look lasts eight seconds, the second four, and there's no third" {

@@ -1,6 +1,6 @@
 import test_tabs { BrowserTab, TestColor, open_tab, wait }
-import ./pinch { Pinch }
 import ./recipe { Blend, Recipe }
+import ./walk { Walk }
 
 pub const seed = 7
 
@@ -35,6 +35,18 @@ pub fn set_dials(tab: BrowserTab, recipe: Recipe) {
   tab.type("Where rock begins", "{recipe.blend.coral + recipe.blend.shell}")
 }
 
+// Pours a pinch for each step of `set_dials`, so that this walk has the same grains as the page.
+pub fn follow_dials(edit walk: Walk, recipe: Recipe) {
+  walk.set_dials(Recipe { ..walk.dials, size: recipe.size })
+  walk.set_dials(Recipe { ..walk.dials, variety: recipe.variety })
+  walk.set_dials(Recipe { ..walk.dials, roundness: recipe.roundness })
+  for coral in [walk.dials.blend.coral, recipe.blend.coral] {
+    walk.set_dials(Recipe { ..recipe, blend: Blend { coral, shell: 20 - coral } })
+  }
+
+  walk.set_dials(recipe)
+}
+
 pub fn mix_and_sieve(tab: BrowserTab, recipe: Recipe) {
   glimpse(tab)
   set_dials(tab, recipe)
@@ -56,20 +68,4 @@ pub fn colors_in(tab: BrowserTab, picture: Str) -> List<TestColor> {
 pub fn shows_sand(tab: BrowserTab, picture: Str) -> Bool {
   wait(1s)
   colors_in(tab, picture).any(is_warm)
-}
-
-// Expects a picture of a loupe to have this pinch's widest grains, each in its place and its color.
-pub fn expect_loupe_of(tab: BrowserTab, picture: Str, pinch: Pinch) {
-  side = tab.bounding_box(picture).width
-  for i, grain in pinch.grains[..12] {
-    // The field is 12 mm across, and takes up 92% of the picture.
-    x = side * (0.5 + 0.92 * F64(pinch.spots[i].x) / 12_000.0)
-    y = side * (0.5 + 0.92 * F64(pinch.spots[i].y) / 12_000.0)
-    color = tab.color_at(picture, x, y)
-    expect match grain.mineral {
-      :coral => is_warm(color)
-      :shell => min(color.r, color.b) > 160
-      :rock => color.g < 115 and color.b < color.r + 35
-    }
-  }
 }

@@ -1,5 +1,6 @@
 import test_tabs { BrowserTab, css }
-import ./helpers { expect_loupe_of, glimpse, mix_and_sieve, open_game, seed, turtle_notch }
+import ./canvas_helpers { expect_grains, expect_loupe_of, in_loupe }
+import ./helpers { follow_dials, glimpse, mix_and_sieve, open_game, seed, turtle_notch }
 import ./walk { Walk }
 
 with test_tabs
@@ -33,14 +34,52 @@ test "the logbook has each beach's card, and adds them up" {
     expect row == "{names[i]} {cards[i].map(points => "{points}").join(" ")} {totals[i]}"
   }
 
-  expect tab.count(css(".logbook canvas")) == 10
-  expect_loupe_of(tab, css(`canvas[aria-label="Turtle Notch"]`), Walk(seed).sample)
+  expect tab.count(css(".logbook tbody tr")) == 5 and tab.count(css(".logbook canvas")) == 10
   expect numbers(tab, ".trail strong") == totals and numbers(tab, ".total") == [totals.sum()]
   expect numbers(tab, ".points") == List.filled_by(4, i => (cards.sum(card => card[i]) + 2) / 5)
 
   tab.click("Walk on")
   expect tab.is_visible("Pandanus Bay") and tab.count(css(".trail strong")) == 0
   expect tab.stored(:local, "best-walk") == "{totals.sum()}"
+}
+
+// The same walk as the page's, if the first beach is matched and the rest are ambled through.
+fn walked() -> Walk {
+  var walk = Walk(seed)
+  for number in 1..=5 {
+    walk.look()
+    walk.look_away()
+    if number == 1 { follow_dials(edit walk, turtle_notch) }
+    walk.sieve()
+    walk.move_on()
+  }
+
+  walk
+}
+
+fn thumbnail(row: Int, place: Int) -> Text {
+  css(".logbook tbody tr:nth-child({row + 1}) canvas:nth-child({place + 1})")
+}
+
+test "each row of the logbook shows every grain of that beach, and then of the player's mix" {
+  set_time_limit(120s)
+  tab = open_game()
+  mix_and_sieve(tab, turtle_notch)
+  tab.click("Next beach")
+  _ = amble(tab, 4)
+  visits = walked().visits
+  expect visits.size == 5
+  for row, visit in visits {
+    expect tab.name_of(thumbnail(row, 0)) == visit.name
+    expect tab.name_of(thumbnail(row, 1)) == "Your mix for {visit.name}"
+    for place, pinch in [visit.sample, visit.mix] {
+      if row == 0 {
+        expect_loupe_of(tab, thumbnail(row, place), pinch)
+      } else {
+        expect_grains(tab, thumbnail(row, place), pinch.grains, in_loupe(pinch))
+      }
+    }
+  }
 }
 
 test "a worse walk leaves the best one alone" {

@@ -1,0 +1,61 @@
+import test_tabs { BrowserTab, css, wait }
+import ./canvas_helpers { expect_loupe_of }
+import ./helpers { follow_dials, glimpse, open_game, seed, set_dials }
+import ./recipe { Blend, Recipe }
+import ./walk { Walk }
+
+with test_tabs
+
+// With a fine screen, a small change in a grain's outline is several pixels.
+fn open_sharply() -> BrowserTab {
+  tab = open_game()
+  tab.resize(1280, 800, pixel_ratio: 2.0)
+  tab
+}
+
+test "the loupes show the very grains that are scored" {
+  set_time_limit(120s)
+  tab = open_sharply()
+  wait(1s)
+  expect_loupe_of(tab, css("#picture-mix"), Walk(seed).mix)
+  tab.click("Let the wave draw back")
+  wait(1.5s)
+  expect_loupe_of(tab, css("#picture-beach"), Walk(seed).sample)
+}
+
+test "the mix is painted grain for grain at the ends of the dials" {
+  set_time_limit(120s)
+  recipe = each(
+    Recipe { size: 0, variety: 20, roundness: 20, blend: Blend { coral: 6, shell: 6 } },
+    Recipe { size: 20, variety: 20, roundness: 0, blend: Blend { coral: 6, shell: 6 } },
+  )
+  tab = open_sharply()
+  glimpse(tab)
+  set_dials(tab, recipe)
+  wait(1s)
+
+  var walk = Walk(seed)
+  follow_dials(edit walk, recipe)
+  expect_loupe_of(tab, css("#picture-mix"), walk.mix)
+}
+
+test "the next beach's loupes show its own grains, and none of the last one's" {
+  set_time_limit(120s)
+  tab = open_sharply()
+  glimpse(tab)
+  tab.click("Sieve both")
+  tab.click("Skip to the score")
+  wait(1s)
+  tab.click("Next beach")
+
+  var walk = Walk(seed)
+  walk.look()
+  walk.look_away()
+  walk.sieve()
+  walk.move_on()
+  wait(1s)
+  expect_loupe_of(tab, css("#picture-mix"), walk.mix)
+  tab.click("Let the wave draw back")
+  wait(1.5s)
+  expect_loupe_of(tab, css("#picture-beach"), walk.sample)
+}
