@@ -21,8 +21,10 @@ fn Canvas.mineral_at(self, point: Point) -> Mineral? {
 // Whatever holds the sand is blue-green, even in shadow, and no grain is.
 fn mineral_of(color: TestColor) -> Mineral? {
   if color.a < 255 or 100 * color.r < 62 * color.g { return none }
-  if color.r < 128 and color.r < color.b + 35 { return :rock }
-  if color.r < color.b + 50 { :shell } else { :coral }
+  if color.r >= color.b + 45 { return :coral }
+
+  // A lit facet of rock has about 130 of red, and a shaded one of shell about 185.
+  if color.r < 157 { :rock } else { :shell }
 }
 
 // The field is 12 mm across, and takes up 92% of the picture. This doesn't call layout.in_field, so

@@ -1,6 +1,8 @@
 import test_tabs { css, wait }
-import ./helpers { colors_in, is_warm, mix_and_sieve, open_game, turtle_notch }
+import ./canvas_helpers { in_loupe, minerals_at }
+import ./helpers { colors_in, glimpse, is_warm, mix_and_sieve, open_game, seed, turtle_notch }
 import ./recipe { Blend, Recipe }
+import ./walk { Walk }
 
 with test_tabs
 
@@ -30,4 +32,28 @@ test "showing the bright grains dims the rest, until it's turned off or the beac
   tab.click("Next beach")
   wait(1s)
   expect colors_in(tab, css("#picture-mix")).any(is_warm)
+}
+
+test "the grains that are picked out are the widest tenth, or the shell, and no others" {
+  set_time_limit(120s)
+  tab = open_game()
+  tab.resize(1280, 800, pixel_ratio: 2.0)
+  glimpse(tab)
+  tab.click("Sieve both")
+  tab.click("Skip to the score")
+  tab.click("Loupes")
+  walk = Walk(seed)
+  for lure in Lure.all {
+    tab.click("Show the {lure.name} grains")
+    wait(1.5s)
+
+    // The beach has 108 grains and the mix 177, and they come widest first.
+    for (side, pinch, tenth) in [("beach", walk.sample, 11), ("mix", walk.mix, 18)] {
+      painted = minerals_at(tab, css("#picture-{side}"), in_loupe(pinch))
+      for i, grain in pinch.grains {
+        is_picked = if lure == :big { i < tenth } else { grain.mineral == :shell }
+        expect (painted[i] == grain.mineral) == is_picked
+      }
+    }
+  }
 }

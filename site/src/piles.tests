@@ -69,6 +69,17 @@ test "by count, equal shares stand equally high, however many grains each sample
   }
 }
 
+test "by bulk, a column's level is the top of its pile" {
+  var rng = random.new(2)
+  pinch = pour(Recipe { ..middling, blend: Blend { coral: 15, shell: 0 } }, edit rng)
+  piles = pile_both(pinch, pinch, :mineral, :bulk).0
+  expect piles.levels.size == 3 and piles.levels[1] == 0.0
+  for place, column in sift(pinch.grains, :mineral) {
+    tops = column.members.map(i => piles.poses[i].y - piles.poses[i].width / 2.0)
+    expect piles.levels[place].is_near(tube_floor - (tops.min() else tube_floor), 0.001)
+  }
+}
+
 test "by bulk, both samples' grains are shrunk by the same amount" {
   var rng = random.new(2)
   beach = pour(Recipe { ..middling, size: 20, variety: 20 }, edit rng)

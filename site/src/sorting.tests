@@ -1,7 +1,12 @@
 import test_tabs { BrowserTab, css, wait }
-import ./helpers { glimpse, is_warm, mix_and_sieve, open_game, seed }
-import ./layout
+import ./canvas_helpers { expect_grains, expect_no_other_grains, in_loupe }
+import ./helpers { follow_dials, glimpse, is_warm, mix_and_sieve, open_game, seed }
+import ./layout { Pose }
+import ./outline { Point }
+import ./piles { pile_both }
+import ./pinch { Pinch }
 import ./recipe { Blend, Recipe, middling }
+import ./sieve { Sieve }
 import ./walk { Walk }
 
 with test_tabs
@@ -63,6 +68,54 @@ test "grains are drawn in the tube that counts them, and in no other" {
   wait(2s)
   expect counts(tab, "mix") == [0, 0, 0, 0, 177]
   expect warm_points(tab, 0, 5) == 0 and warm_points(tab, 4, 5) > 15
+}
+
+// Expects each of the pinch's grains to be painted, over the label that counts it.
+fn expect_columns_of(tab: BrowserTab, side: Str, pinch: Pinch, poses: [Pose], columns: Int) {
+  picture = css("#picture-{side}")
+  expect_grains(tab, picture, pinch.grains, poses)
+  in_tubes = List.filled_by(20 * columns, i => {
+    tube = layout.tube(i / 20, columns)
+    Point { x: tube.left + tube.width / 2.0, y: layout.tube_floor - 10.0 - 21.0 * F64(i % 20) }
+  })
+
+  expect_no_other_grains(tab, picture, poses, in_tubes)
+
+  box = tab.bounding_box(picture)
+  across = poses.map(pose => box.x + box.width * pose.x / layout.side)
+  labels = tab.bounding_boxes(css(".{side} .tubes li"))
+  expect counts(tab, side)
+    == labels.map(label => across.count(x => label.x < x < label.x + label.width))
+}
+
+test "every grain of both samples is painted in the columns, over the count that it's part of" {
+  set_time_limit(120s)
+  weighing = each(Weighing.bulk, Weighing.count)
+  recipe = Recipe { size: 13, variety: 16, roundness: 12, blend: Blend { coral: 9, shell: 4 } }
+  var walk = Walk(seed)
+  follow_dials(edit walk, recipe)
+
+  tab = open_game()
+  tab.resize(1280, 800, pixel_ratio: 2.0)
+  mix_and_sieve(tab, recipe)
+  if weighing == :count { tab.click("Give every grain equal room") }
+  for (tray, sieve) in [
+    ("By size", Sieve.width),
+    ("By roundness", :roundness),
+    ("By ingredient", :mineral),
+  ] {
+    tab.click(tray)
+    wait(if sieve == :width { 4.5s } else { 1.5s })
+    (beach, mix) = pile_both(walk.sample, walk.mix, sieve, weighing)
+    expect_columns_of(tab, "beach", walk.sample, beach.poses, sieve.column_count())
+    expect_columns_of(tab, "mix", walk.mix, mix.poses, sieve.column_count())
+  }
+
+  // The page says that these are the two pinches that were scored, just as they were seen.
+  tab.click("Loupes")
+  wait(1.5s)
+  expect_grains(tab, css("#picture-beach"), walk.sample.grains, in_loupe(walk.sample))
+  expect_grains(tab, css("#picture-mix"), walk.mix.grains, in_loupe(walk.mix))
 }
 
 // Whether a line is ruled across one of the player's three tubes, at this height above its floor.
