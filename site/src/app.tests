@@ -1,4 +1,4 @@
-import test_tabs { css, role, wait }
+import test_tabs { TestColor, css, open_tab, role, wait }
 import ./helpers { colors_in, glimpse, open_game, shows_sand }
 
 with test_tabs
@@ -27,6 +27,41 @@ test "the first look lasts eight seconds, the second four, and there's no third"
   expect tab.texts(role(:timer)) == ["1 s"]
   wait(1s)
   expect tab.is_disabled("No looks left")
+}
+
+test "the wave comes back when each look runs out, and stays until the beach is sieved" {
+  set_time_limit(120s)
+  tab = open_game()
+  (beach, mix) = (css("#picture-beach"), css("#picture-mix"))
+  for (button, time) in [("Let the wave draw back", 8s), ("One more look", 4s)] {
+    tab.click(button)
+    expect shows_sand(tab, beach)
+    wait(time)
+    expect not shows_sand(tab, beach) and shows_sand(tab, mix)
+  }
+
+  tab.type("Grain size", "3")
+  expect not shows_sand(tab, beach)
+}
+
+// With reduced motion the water is still, so only the sand could make two pictures of it differ.
+fn covered_beach(beach_seed: Int) -> List<TestColor> {
+  tab = open_tab("/?seed={beach_seed}")
+  tab.set_frame_rate(5)
+  tab.set_reduced_motion(true)
+  tab.click("Let the wave draw back")
+  expect shows_sand(tab, css("#picture-beach"))
+  tab.click("Seen enough")
+  wait(1s)
+  step = tab.bounding_box(css("#picture-beach")).width / 20.0
+  List.filled_by(400, i => {
+    tab.color_at(css("#picture-beach"), step * (F64(i % 20) + 0.5), step * (F64(i / 20) + 0.5))
+  })
+}
+
+test "nothing of a beach shows through the wave" {
+  set_time_limit(120s)
+  expect covered_beach(7) == covered_beach(8)
 }
 
 test "a look isn't used up while the tab is hidden" {
@@ -67,6 +102,24 @@ test "the ingredients' two thumbs share out the whole blend" {
   tab.type("Where coral ends", "2")
   tab.type("Where rock begins", "17")
   expect tab.texts(css(".swatch")) == ["Coral 10%", "Shell 75%", "Rock 15%"]
+}
+
+test "the ingredients' thumbs can be dragged apart when they've met at either end" {
+  tab = open_game()
+  bar = css(".blend")
+  width = tab.bounding_box(bar).width
+
+  // A thumb is 20 pixels wide, so the one that's free to move is from 20 to 40 from the end.
+  for (notch, from, to) in [("20", width - 30.0, 1.0), ("0", 30.0, width - 1.0)] {
+    tab.type("Where rock begins", notch)
+    tab.type("Where coral ends", notch)
+    expect tab.texts(css(".swatch"))[1] == "Shell 0%"
+    tab.point_at(bar, from, 14.0)
+    tab.pointer_down()
+    tab.point_at(bar, to, 14.0)
+    tab.pointer_up()
+    expect tab.texts(css(".swatch")) == ["Coral 0%", "Shell 100%", "Rock 0%"]
+  }
 }
 
 test "a phone shows one loupe at a time, both at one size, and nothing spills sideways" {
