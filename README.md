@@ -26,41 +26,67 @@ Stet's pages are experimental, and this one has been tried only in Chromium.
 - **A pinch is a fair sample.** A recipe fixes its grains' widths and roundnesses, and how many are
   of each ingredient. Chance decides which is which, and each one's outline, tint and place.
 - There's one more look, of four seconds, at each beach, and a switch turns the timer off.
+- A look scrolls the whole loupe and its timer into view, and the loupe is never taller than the
+  window. A phone shows one loupe at a time until they're sieved, and so does a short, wide window.
 - The best walk's total is saved, timed or not. A reload starts a new walk, and an address such as
   `/?seed=7` always starts at the same beach.
 
 ## The rules, and how they're kept
 
+The proofs are about the rules' files, and about calls that return, so none says that the page never
+stops with an error. None reaches a view or a canvas either. That the page keeps one walk, passes each
+click on to it, and shows its grains and its figures is only tested, mostly from one seed.
+
 **Scoring uses the grains that are visible.** The score is worked out from the same two lists of
 grains that are drawn, and never from the dials.
-- Proved: in any pinch, the circle round each grain is inside the loupe and overlaps no other, and no
-  grain is left out to make room. This holds because the layout is checked on every pour, and shaken
-  again if it fails. After 20 tries the pour would give up with an error.
-- Proved: the pinches that are logged are the ones that were on the table, and a beach is logged once.
-  Full marks need the same measured variety, roundness and ingredients, and an average width within
-  half a percent.
-- Only tested: that every size and variety settles, that an outline stays inside its circle, the
-  sums that measure a pinch and turn its gaps into points, and the painting.
+- Checked on every pour: the circle round each grain is inside the loupe and overlaps no other. A
+  layout that fails is shaken again, and after 20 tries the pour would give up with an error. It's
+  proved that this check is right, that no pinch gets past it, and that no grain is left out to make
+  room. That every size and variety does settle is only tested.
+- Proved: each measure of a pinch is an average over all of its grains, to the nearest whole number.
+- Proved: the score on the card, and each one in the log, compares the beach's pinch with the
+  player's. Each property loses points evenly with its own gap, and the score is their average,
+  rounded down. It's 100 just when the measured variety, roundness and ingredients are the same, and
+  the average widths are within half a percent.
+- Only tested: the painting. The tests read the canvases' pixels, and find every grain in its place
+  and its color, in both loupes and the logbook's ten pictures. In the loupes and the logbook's first
+  row they also check points on the grains' outlines, and that the floor between them is bare. Other
+  tests check that an outline stays inside its circle, and is rounder at each notch.
+- Only tested: that the whole pinch is on the screen during both looks, at the size that the mix is
+  shown. That's tried in nine windows, from 568 by 320 up, and as a phone is turned.
+
+**A beach is seen, mixed and logged once.** These are proved of each public method that changes a
+walk, including any that's added later.
+- Proved: a beach keeps the same pinch until it's left, and the player's changes only when the dials
+  are set. A beach can't be sieved before it's been looked at, and has no more than two looks.
+- Proved: sieving adds the two pinches on the table to the log. Nothing else changes the log until a
+  new walk empties it, and a walk ends with five beaches in it.
+- Proved: once a beach is sieved, nothing changes until the player moves on, and that never leads
+  back to mixing it.
+- Only tested: the walk's total and averages, and the best walk that's saved.
 
 **The columns account for every grain exactly once.**
 - Proved: for each of the three sieves, every grain is in one column, once, and the columns hold
   nothing else.
-- Only tested: where one column ends and the next begins, the counts under the tubes, and that each
-  grain is drawn inside its own tube with none hiding another.
+- Only tested: where one column ends and the next begins, and that each grain rests inside its own
+  tube with none hiding another. The tests also find every grain of both samples on the canvas, for
+  each sieve and both ways of piling, and count those over each label against its figure.
 
 **Every target can be reached with the dials.**
-- Proved: at any beach of any walk, if the dials are set to that beach's recipe, the score is 100,
-  however the grains fall.
-- Only tested: that the sliders on the page reach both ends of each dial and pass on their settings.
+- Proved: from the start of any beach of any walk, the player can look, set the dials to that beach's
+  recipe and sieve it. The score is then 100, however the grains fall.
+- Only tested: that the sliders on the page reach both ends of each dial and pass on their settings,
+  and that each notch changes the grains as its dial says.
 
 **The next beach varies most in the property that was matched worst.**
-- Proved: the property that lost the most points moves by more notches than any other, and by at
-  least 7.
-- Only tested: that it's also the largest change when the two beaches' grains are measured.
+- Proved: on moving to the next beach, or to the next walk, the property that lost the most points
+  moves at least 7 notches, and each of the others moves 1 to 4. A tie goes to the first dial.
+- Only tested: the counting of notches between two recipes, which that proof takes as given, and that
+  the leap is also the largest change when the two beaches' grains are measured.
 
-That no two grains are alike, the wave and its timer, the notes on big and bright grains and the
-logbook are only tested. Those notes go by each grain's circle and a rough brightness for each
-ingredient, so they can say that a mix leans toward a lure, but not why.
+That no two grains are alike, that the wave hides a beach outside its looks, the timer, and the notes
+on big and bright grains are only tested. Those notes go by each grain's circle and a rough brightness
+for each ingredient, so they can say that a mix leans toward a lure, but not why.
 
 ## The code
 
@@ -72,6 +98,9 @@ It's all in site/src.
 | Geometry | `outline`, `layout`, `piles`, `scene` |
 | Painting | `grain_art`, `sprites`, `scenery`, `water`, `picture` |
 | State and views | `game`, `app`, `samples`, `workbench`, `dials`, `field_guide`, `sorting`, `findings`, `scorecard`, `logbook` |
+
+The page tests share helpers.tests, which plays the game, and canvas_helpers.tests, which reads sand
+back from a canvas.
 
 It uses Stet's look, its tabs, its two-thumbed slider and extra/data_table. The counts under the
 tubes are a plain list and not a data table, since they're labels that have to line up with a canvas.
