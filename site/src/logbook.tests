@@ -90,3 +90,18 @@ test "a worse walk leaves the best one alone" {
   _ = amble(tab, 5)
   expect tab.texts(css(".verdict p")) == ["out of 500. Your best walk is 480."]
 }
+
+test "a walk counts as the best even if the page is left on its last card" {
+  set_time_limit(120s)
+  tab = open_game()
+  for number in 1..=5 {
+    glimpse(tab)
+    tab.click("Sieve both")
+    tab.click("Skip to the score")
+    if number < 5 { tab.click("Next beach") }
+  }
+
+  total = numbers(tab, ".trail strong").sum()
+  tab.reload()
+  expect tab.stored(:local, "best-walk") == "{total}"
+}
