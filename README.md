@@ -28,8 +28,8 @@ Stet's pages are experimental, and this one has been tried only in Chromium.
 - There's one more look, of four seconds, at each beach, and a switch turns the timer off.
 - A look scrolls the whole loupe and its timer into view, and the loupe is never taller than the
   window. A phone shows one loupe at a time until they're sieved, and so does a short, wide window.
-- The best walk's total is saved, timed or not. A reload starts a new walk, and an address such as
-  `/?seed=7` always starts at the same beach.
+- The best walk's total is saved as its fifth beach is sieved, timed or not. A reload starts a new
+  walk, and an address such as `/?seed=7` always starts at the same beach.
 
 ## The rules, and how they're kept
 

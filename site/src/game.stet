@@ -6,7 +6,7 @@ import ./piles { Weighing, pile_both }
 import ./recipe { Recipe }
 import ./scene { Scene, sift_seconds }
 import ./sieve { Sieve }
-import ./walk { Walk }
+import ./walk { Walk, beach_count }
 
 pub type Side = beach | mix
 
@@ -54,6 +54,11 @@ pub action sieve() {
 
   if @walk.stage != :mixing { return }
   @walk.sieve()
+  if @walk.visits.size == beach_count {
+    total = @walk.total()
+    @best.change(best => best = max(best, total))
+  }
+
   if not prefers_stillness() { await sleep(1.4s) }
   @tray = :sizes
   if not prefers_stillness() {
@@ -77,10 +82,6 @@ pub fn move_on() {
   @weighing = :bulk
   @spotlight = none
   @walk.move_on()
-  if @walk.stage == :home {
-    total = @walk.total()
-    @best.change(best => best = max(best, total))
-  }
 }
 
 // A hidden tab gets no frames, so a look isn't used up while nobody can see it.
