@@ -6,10 +6,11 @@ import ./samples { Samples }
 import ./scorecard { Scorecard }
 import ./sorting { Sifting, Sorting }
 import ./walk { beach_count }
+import ./wipes
 import ./workbench { Workbench }
 
 view Page() {
-  <main class="dark stage-{game.walk.stage.name}">
+  <main class="dark stage-{game.walk.stage.name}" on.mount={wipes.listen()}>
     <header>
       <hgroup>
         <h1>"Match the Beach Sand"</h1>

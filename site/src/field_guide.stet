@@ -4,6 +4,7 @@ import ./grain { Grain }
 import ./layout { Pose }
 import ./recipe { Mineral }
 import ./sprites { Sprites }
+import ./wipes
 
 table story(mineral: Mineral) -> Str {
   :coral => "Rosy and pitted. Parrotfish bite it off the reef, and grind it to sand in their throats."
@@ -16,6 +17,7 @@ pub view FieldGuide() {
     for mineral in Mineral.all {
       <li>
         <canvas
+          key={wipes.count}
           width="288"
           height="96"
           role="img"

@@ -10,6 +10,7 @@ import ./scenery
 import ./scorecard { Forecast }
 import ./sprites { Sprites }
 import ./walk { Visit, beach_count }
+import ./wipes
 
 pub data Entry {
   position: Int,
@@ -71,6 +72,7 @@ pub view Logbook() {
 
 view Thumbnail(pinch: Pinch, label: Str) {
   <canvas
+    key={wipes.count}
     width="300"
     height="300"
     role="img"

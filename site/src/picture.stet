@@ -8,9 +8,11 @@ import ./scene { Motion, Scene }
 import ./scenery
 import ./sprites { Sprites }
 import ./water
+import ./wipes
 
 pub view Picture(side: Side, label: Str) {
   <canvas
+    key={wipes.count}
     id="picture-{side.name}"
     role="img"
     aria-label={label}
