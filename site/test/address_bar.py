@@ -5,6 +5,12 @@ from chromium import open_tab
 
 BAR_HEIGHT = 56
 
+# Phones and tablets, upright and on their sides.
+WINDOWS = [
+    (375, 553), (360, 700), (412, 783), (430, 840), (600, 880), (768, 950), (1024, 1290),
+    (667, 320), (915, 356), (960, 540), (1024, 690), (1180, 720), (1366, 800),
+]
+
 
 def set_bar(tab, width, height, is_shown):
     """`height` is what's left for the page while the bar is shown."""
@@ -19,11 +25,20 @@ def loupe_width(tab, side):
 
 
 with open_tab() as tab:
-    set_bar(tab, 412, 783, is_shown=True)
     tab.start_game()
     tab.click("Let the wave draw back")
-    seen_at = loupe_width(tab, "beach")
+    seen_at = {}
+    for window in WINDOWS:
+        set_bar(tab, *window, is_shown=True)
+        seen_at[window] = loupe_width(tab, "beach")
+
     tab.click("Seen enough")
-    set_bar(tab, 412, 783, is_shown=False)
-    mixed_at = loupe_width(tab, "mix")
-    assert mixed_at == seen_at > 0, f"seen {seen_at} px wide, and mixed {mixed_at} px wide"
+    wrong = []
+    for window in WINDOWS:
+        for is_shown in [True, False]:
+            set_bar(tab, *window, is_shown)
+            mixed_at = loupe_width(tab, "mix")
+            if not mixed_at == seen_at[window] > 0:
+                wrong.append(f"{window}: seen {seen_at[window]} px wide, and mixed {mixed_at}")
+
+    assert not wrong, wrong
