@@ -22,8 +22,9 @@ body {
   background: radial-gradient(90rem 46rem at 32% 38%, #12404b, var(--deep) 75%) var(--deep);
 }
 
-/* The page is no wider than lets a sieved beach fit the window's height. */
-main { max-width: clamp(68rem, 200dvh - 20rem, 100rem); margin: 0 auto; padding: 1rem 1.75rem 2rem; background: none; --border: var(--line) }
+/* The page is no wider than lets a sieved beach fit the window's height. Whatever sizes a loupe goes
+   by svh, which stays the same when a phone's address bar slides away. */
+main { max-width: clamp(68rem, 200svh - 20rem, 100rem); margin: 0 auto; padding: 1rem 1.75rem 2rem; background: none; --border: var(--line) }
 h1, h2, h3, p, figure { margin: 0 }
 h1 { font-size: 1.75rem; font-weight: 500 }
 h2 { font-family: var(--font-heading); font-size: 1.35rem; font-weight: 500 }
@@ -244,7 +245,7 @@ i.of-rock, .of-rock::before { background: var(--rock) }
   .trail { gap: 0.25rem }
   .trail li { width: 1.9rem; height: 1.7rem; font-size: 0.75rem }
   .samples, .findings { grid-template-columns: minmax(0, 1fr); gap: 0.75rem }
-  .sample { width: 100%; max-width: max(18rem, 100dvh - 31rem); margin-inline: auto }
+  .sample { width: 100%; max-width: max(18rem, 100svh - 31rem); margin-inline: auto }
   .sample figcaption { margin-bottom: 0.25rem }
   .panel { gap: 0.6rem; padding: 0.8rem 1rem }
   .dials { gap: 0.35rem }
