@@ -74,3 +74,13 @@ test "a phone on its side keeps the whole mix in view while each dial is turned"
 
   expect not tab.overflows_horizontally(css("html, .panel"))
 }
+
+test "a phone stays on the columns when the last grain has landed" {
+  tab = open_game()
+  tab.resize(390, 844)
+  glimpse(tab)
+  tab.click("Sieve both")
+  wait(6s)
+  expect tab.is_visible("Next beach")
+  expect is_on_screen(tab.bounding_box(css("#frame-beach")), 390, 844)
+}
