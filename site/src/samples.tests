@@ -84,3 +84,61 @@ test "a phone stays on the columns when the last grain has landed" {
   expect tab.is_visible("Next beach")
   expect is_on_screen(tab.bounding_box(css("#frame-beach")), 390, 844)
 }
+
+// Phones either way up, half of a laptop's screen, a tablet and a short desktop window.
+const windows: List<(Int, Int)> = [
+  (320, 568), (375, 667), (568, 320), (844, 390), (641, 641), (960, 700), (768, 950), (1024, 400),
+]
+
+test "the columns, the picked grains and the score are each on the screen when they're asked for" {
+  set_time_limit(120s)
+  (width, height) = windows[each(0..windows.size)]
+  tab = open_game()
+  tab.resize(width, height)
+  glimpse(tab)
+  tab.click("Sieve both")
+  for time in [2s, 4s] {
+    wait(time)
+    expect is_on_screen(tab.bounding_box(css("#frame-beach")), width, height)
+  }
+
+  expect tab.is_focused(role(:region, "Score")) and not tab.overflows_horizontally(css(".tubes li"))
+  for button in ["Show the big grains", "Show the bright grains"] {
+    tab.click(button)
+    expect is_on_screen(tab.bounding_box(css("#frame-beach")), width, height)
+  }
+
+  tab.click("Next beach")
+  glimpse(tab)
+  tab.click("Sieve both")
+  tab.click("Skip to the score")
+  expect is_on_screen(tab.bounding_box(css(".total")), width, height)
+}
+
+test "with reduced motion, each beach's columns and then the logbook open on the screen" {
+  set_time_limit(120s)
+  (width, height) = each((375, 667), (844, 390))
+  tab = open_game()
+  tab.resize(width, height)
+  tab.set_reduced_motion(true)
+  for number in 1..=5 {
+    glimpse(tab)
+    tab.click("Sieve both")
+    wait(400ms)
+    expect is_on_screen(tab.bounding_box(css("#frame-beach")), width, height)
+    tab.click(if number < 5 { "Next beach" } else { "Open the logbook" })
+  }
+
+  expect is_on_screen(tab.bounding_box(css(".logbook tbody tr:first-child")), width, height)
+  expect tab.is_focused(role(:region, "Your walk"))
+}
+
+test "the score doesn't take the focus from a control that's in use" {
+  tab = open_game()
+  glimpse(tab)
+  tab.click("Sieve both")
+  wait(2s)
+  tab.focus("Give every grain equal room")
+  wait(4s)
+  expect tab.is_visible("Next beach") and tab.is_focused("Give every grain equal room")
+}
