@@ -75,7 +75,8 @@ button:not(.primary, .plain, [role="tab"]):enabled:hover { background: #1f5361 }
 /* The score */
 
 .scorecard { gap: 0.85rem; outline: 0 }
-.verdict { display: flex; align-items: center; gap: 0.85rem }
+.verdict { display: flex; align-items: center; gap: 0.85rem; scroll-margin-block: 1.25rem }
+.to-score { display: none }
 .verdict h2 { font-size: 1.15rem; line-height: 1.15 }
 .verdict p, .forecast { color: var(--faint); font-size: 0.85rem; line-height: 1.35 }
 .forecast strong { color: var(--ink) }
@@ -97,8 +98,8 @@ button:not(.primary, .plain, [role="tab"]):enabled:hover { background: #1f5361 }
 .looking { max-width: 19rem; margin: 0.75rem auto 0; gap: 1rem }
 .frame { position: relative; margin-inline: auto; scroll-margin-block: 0.5rem }
 
-/* A loupe and the timer under it fit the window's height. The mix is kept to the same size. */
-main:not(.stage-sieved) .frame { max-width: calc(100svh - 4.75rem) }
+/* A picture fits the window's height, with the timer or the counts under it. */
+.frame { max-width: calc(100svh - 4.75rem) }
 
 .afloat {
   position: absolute;
@@ -232,6 +233,9 @@ i.of-rock, .of-rock::before { background: var(--rock) }
   main > header { flex-wrap: nowrap }
   .prompt p { min-height: 0 }
   .field-guide, .progress { display: none }
+
+  /* The columns can fill the screen, with no other sign that there's a card below them. */
+  .to-score { display: flex; position: sticky; bottom: 0.5rem; width: fit-content; margin: 0.75rem 0 0 auto }
 }
 
 /* A phone shows one loupe at a time until they're sieved, so both are seen at the same size. */
@@ -264,6 +268,8 @@ i.of-rock, .of-rock::before { background: var(--rock) }
   :is(.stage-arriving, .stage-looking, .stage-mixing) .bench { grid-template-columns: minmax(0, 1fr) minmax(17.5rem, 0.8fr) }
   .stage-mixing .tray { position: sticky; top: 0.5rem }
   main:not(.stage-sieved) :is(.samples, .dials) { grid-template-columns: minmax(0, 1fr) }
+  .stage-sieved .samples { grid-template-columns: repeat(2, minmax(0, 1fr)) }
+  .to-score { margin-inline: auto }
   .dials { gap: 0.35rem }
 
   :is(.stage-arriving, .stage-looking) .sample.mix,

@@ -35,7 +35,10 @@ view Tray() {
     <Samples/>
     if game.walk.stage == :sieved {
       <Sorting/>
-      if not game.sieve.running { <Findings/> }
+      if not game.sieve.running {
+        <Findings/>
+        <button class="primary to-score" on.click={game.scroll_to_score()}>"Score ↓"</button>
+      }
     } else {
       <FieldGuide/>
     }

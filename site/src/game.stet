@@ -71,10 +71,24 @@ pub fn show(tray: Tray) {
   @tray = tray
 }
 
+pub fn skip_to_score() {
+  show(:sizes)
+  scroll_to_score()
+}
+
 pub fn weigh_by(weighing: Weighing) { @weighing = weighing }
 
 pub fn toggle_spotlight(lure: Lure) {
   @spotlight = if @spotlight == lure { none } else { lure }
+  if @spotlight is not none { scroll_to_beach() }
+}
+
+pub fn scroll_to_beach() { Window.scroll_into_view("frame-beach") }
+
+// If the card is taller than the window, it's the top that's shown.
+pub fn scroll_to_score() {
+  Window.scroll_into_view("score")
+  Window.scroll_into_view("verdict")
 }
 
 pub fn move_on() {

@@ -7,7 +7,7 @@ import ./layout { loupe }
 import ./pinch { Pinch }
 import ./recipe { Property }
 import ./scenery
-import ./scorecard { Forecast }
+import ./scorecard { Forecast, offer_focus }
 import ./sprites { Sprites }
 import ./walk { Visit, beach_count }
 import ./wipes
@@ -56,6 +56,8 @@ pub view Logbook() {
   ]
   live table = data_table.table(@entries, entry => entry.name, @columns)
 
+  task start_at_top { Window.scroll("html", 0, 0) }
+
   <data_table.Table table={@table} label="Logbook" class="logbook">
     view cell(entry, field) {
       if field == "pinches" and @visits.get(entry.position) is some(visit) {
@@ -98,7 +100,12 @@ table rank(total: Int) -> Str {
 }
 
 pub view Summary() {
-  <section class="panel scorecard" aria-label="Your walk" tabindex="-1" autofocus>
+  <section
+    class="panel scorecard"
+    aria-label="Your walk"
+    tabindex="-1"
+    on.mount={offer_focus(element)}
+  >
     <div class="verdict">
       <strong class="total">"{game.walk.total()}"</strong>
       <div>

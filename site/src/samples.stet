@@ -66,7 +66,7 @@ view Looking() {
   task keep_in_view {
     await next_draw()
     loop {
-      Window.scroll_into_view("frame-beach")
+      game.scroll_to_beach()
       await Window.wait_for(["resize"])
     }
   }

@@ -103,6 +103,12 @@ test "the columns, the picked grains and the score are each on the screen when t
   }
 
   expect tab.is_focused(role(:region, "Score")) and not tab.overflows_horizontally(css(".tubes li"))
+  if width <= 992 {
+    expect is_on_screen(tab.bounding_box("Score ↓"), width, height)
+    tab.click("Score ↓")
+    expect is_on_screen(tab.bounding_box(css(".total")), width, height)
+  }
+
   for button in ["Show the big grains", "Show the bright grains"] {
     tab.click(button)
     expect is_on_screen(tab.bounding_box(css("#frame-beach")), width, height)

@@ -1,4 +1,5 @@
 // The panel beside the samples once they've been sieved.
+import browser
 import ./game
 import ./grain { rounded }
 import ./recipe { Blend, Mineral, Notch, Property, Recipe, top_notch }
@@ -18,8 +19,14 @@ pub view Scorecard() {
   live score = game.walk.score()
   live is_last = game.walk.beach_number() == beach_count
 
-  <section class="panel scorecard" aria-label="Score" tabindex="-1" autofocus>
-    <div class="verdict">
+  <section
+    id="score"
+    class="panel scorecard"
+    aria-label="Score"
+    tabindex="-1"
+    on.mount={offer_focus(element)}
+  >
+    <div id="verdict" class="verdict">
       <strong class="total">"{@score.total()}"</strong>
       <div>
         <h2>{verdict(@score.total())}</h2><p>"out of 100, with every grain counted once"</p>
@@ -35,6 +42,12 @@ pub view Scorecard() {
       </button>
     </div>
   </section>
+}
+
+// In a narrow window a card is below the sand, and `autofocus` would scroll the sand off the
+// screen.
+pub fn offer_focus(card: HTMLElement) {
+  if document.query_selector(":focus") is none { card.focus(prevent_scroll: true) }
 }
 
 pub view Forecast() {

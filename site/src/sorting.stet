@@ -4,6 +4,9 @@ import ./game { Tray }
 import ./piles { Weighing }
 
 pub view Sorting() {
+  // The page may still be scrolled down to the Sieve button.
+  task show_the_sieves { game.scroll_to_beach() }
+
   <div class="toolbar">
     <tabs.Tabs
       id="trays"
@@ -43,6 +46,6 @@ pub view Sifting() {
         "The mesh gets coarser as it goes, and each grain drops through the first hole that it fits."
       </p>
     </div>
-    <button on.click={game.show(:sizes)}>"Skip to the score"</button>
+    <button on.click={game.skip_to_score()}>"Skip to the score"</button>
   </section>
 }
