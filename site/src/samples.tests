@@ -148,3 +148,11 @@ test "the score doesn't take the focus from a control that's in use" {
   wait(4s)
   expect tab.is_visible("Next beach") and tab.is_focused("Give every grain equal room")
 }
+
+test "a small phone held upright keeps the whole mix in view while the ingredients are set" {
+  tab = open_game()
+  tab.resize(375, 553)
+  glimpse(tab)
+  tab.press_in("Where coral ends", "right")
+  expect is_on_screen(tab.bounding_box(css("#picture-mix")), 375, 553)
+}
