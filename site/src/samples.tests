@@ -3,6 +3,12 @@ import ./helpers { glimpse, open_game }
 
 with test_tabs
 
+// Phones either way up, parts of a laptop's screen, a tablet and a short desktop window.
+const windows: List<(Int, Int)> = [
+  (320, 568), (375, 667), (568, 320), (844, 390), (500, 400), (641, 641), (960, 700), (768, 950),
+  (1024, 400),
+]
+
 fn is_on_screen(box: BoundingBox, width: Int, height: Int) -> Bool {
   0.0 <= box.x <= F64(width) - box.width and 0.0 <= box.y <= F64(height) - box.height
 }
@@ -61,15 +67,18 @@ test "the whole pinch stays on the screen if the phone is turned during a look" 
   }
 }
 
-test "a phone on its side keeps the whole mix in view while each dial is turned" {
-  (width, height) = each((844, 390), (568, 320))
+test "the whole mix stays in view while each dial is turned, and covers none of them" {
+  set_time_limit(120s)
+  (width, height) = windows[each(0..windows.size)]
   tab = open_game()
   tab.resize(width, height)
   glimpse(tab)
-  for dial in ["Grain size", "Variety", "Roundness", "Where coral ends", "Where rock begins"] {
+  dials = ["Grain size", "Variety", "Roundness", "Where coral ends", "Where rock begins"]
+  for dial in dials + dials.reversed() {
     tab.press_in(dial, "right")
-    expect is_on_screen(tab.bounding_box(dial), width, height)
-    expect is_on_screen(tab.bounding_box(css("#picture-mix")), width, height)
+    (control, mix) = (tab.bounding_box(dial), tab.bounding_box(css("#picture-mix")))
+    expect is_on_screen(control, width, height) and is_on_screen(mix, width, height)
+    expect not control.overlaps(tab.bounding_box(css(".tray")))
   }
 
   expect not tab.overflows_horizontally(css("html, .panel"))
@@ -84,11 +93,6 @@ test "a phone stays on the columns when the last grain has landed" {
   expect tab.is_visible("Next beach")
   expect is_on_screen(tab.bounding_box(css("#frame-beach")), 390, 844)
 }
-
-// Phones either way up, half of a laptop's screen, a tablet and a short desktop window.
-const windows: List<(Int, Int)> = [
-  (320, 568), (375, 667), (568, 320), (844, 390), (641, 641), (960, 700), (768, 950), (1024, 400),
-]
 
 test "the columns, the picked grains and the score are each on the screen when they're asked for" {
   set_time_limit(120s)
