@@ -36,6 +36,9 @@ hgroup p { color: var(--faint); font-size: 0.9rem }
 .samples { display: grid; grid-template-columns: repeat(2, minmax(0, 1fr)); gap: 1.5rem }
 canvas { display: block; width: 100%; aspect-ratio: 1 }
 
+/* The browser would otherwise scroll to keep up with whatever the notes push down as they appear. */
+html { overflow-anchor: none }
+
 .panel {
   display: grid;
   gap: 1rem;
@@ -275,6 +278,16 @@ i.of-rock, .of-rock::before { background: var(--rock) }
   :is(.stage-arriving, .stage-looking) .sample.mix,
   .stage-mixing :is(.sample.beach, .prompt p),
   .field-guide, hgroup p { display: none }
+}
+
+/* Wherever the dials are under the mix, they slide behind it, so it stays in view as they're turned. */
+
+@media (max-width: 62rem) and (not ((orientation: landscape) and (min-width: 34rem) and (max-height: 40rem))) {
+  .stage-mixing .bench { display: flex; flex-direction: column; align-items: stretch }
+  .stage-mixing .tray { position: sticky; top: 0; z-index: 1; backdrop-filter: blur(2rem) }
+
+  /* A control that's given the focus is brought to the foot of the window, clear of the mix. */
+  html:has(.stage-mixing) { scroll-padding-top: calc(100svh - 3rem) }
 }
 
 @media (prefers-reduced-motion: reduce) {
