@@ -35,14 +35,15 @@ pub type Walk {
   pub readonly visits: List<Visit> = [],
 }
   claim is_scoop_of(@sample.grains, @beach) and is_scoop_of(@mix.grains, @dials)
-  claim 0 <= @looks_left <= looks_per_beach
+  // The limits are written out, so that a slip in one of the constants can't change these too.
+  claim 0 <= @looks_left <= 2
   claim match @stage {
-    :sieved => 1 <= @visits.size <= beach_count
-    :home => @visits.size == beach_count
-    else => @visits.size < beach_count
+    :sieved => 1 <= @visits.size <= 5
+    :home => @visits.size == 5
+    else => @visits.size < 5
   }
   // A beach can always be looked at, and so it can always be finished.
-  claim if @stage == :arriving { @looks_left == looks_per_beach }
+  claim if @stage == :arriving { @looks_left == 2 }
   // The card on the table is the last one in the log.
   claim if @stage is :sieved | :home {
     identical(@visits[@visits.size - 1].sample, @sample)
@@ -87,7 +88,7 @@ spec fn may_follow(stage: Stage, next: Stage) -> Bool {
 }
 
 pub fn Walk.new(seed: Int) -> Walk {
-  claim result.stage == :arriving and result.visits.is_empty()
+  claim result.stage == :arriving and result.visits.is_empty() and result.dials == middling
 
   var rng = random.new(seed)
   beach = coast.first_beach(edit rng)
@@ -185,6 +186,7 @@ pub fn Walk.move_on(edit self) {
   claim if is_leaving {
     weakest = (old @score()).weakest()
     @stage == :arriving
+      and @dials == middling
       and varies_most(old @beach, @beach, weakest)
       and leaps_only_in(old @beach, @beach, weakest)
   } else if old @stage == :sieved {
