@@ -27,7 +27,8 @@ pub fn outline_of(grain: Grain) -> Outline {
 
   slimness = between(edit rng, if grain.mineral == :shell { 0.7 } else { 0.78 }, 0.96)
   turn = between(edit rng, 0.0, 2.0 * pi)
-  reach = edge.map(point => point.x.hypot(point.y * slimness)).max() else 1.0
+  reach =
+    edge.map(point => point.x.hypot(point.y * slimness)).max() else panic("an edge has points")
   axis = Point { x: turn.cos() / reach, y: turn.sin() / reach }
   Outline {
     corners: corners.map(point => posed(point, slimness, axis)),

@@ -44,7 +44,8 @@ fn in_order_of_arrival(pinch: Pinch, sieve: Sieve) -> List<List<Int>> {
 }
 
 fn largest_share(pinch: Pinch, sieve: Sieve) -> F64 {
-  most = sift(pinch.grains, sieve).map(column => column.members.size).max() else 0
+  most = sift(pinch.grains, sieve).map(column => column.members.size).max()
+    else panic("a sieve has columns")
   F64(most) / F64(pinch.grains.size)
 }
 

@@ -52,3 +52,11 @@ test "the ingredients are in the blend's proportions, to within a grain" (recipe
     expect (20 * count - grains.size * recipe.blend.share(mineral)).abs() < 20
   }
 }
+
+// The clamps are there for the proofs. One that was reached would quietly flatten a dial.
+test "no setting of the dials reaches the clamp on a grain's width or on their count" {
+  recipe = Recipe { ..middling, size: each(0..=20), variety: each(0..=20) }
+  count = grain_count(recipe)
+  expect 1 < count < 1000
+  expect 120 < width_at(recipe, count - 1) and width_at(recipe, 0) < field_radius
+}
