@@ -9,11 +9,28 @@ Both pinches then run through sieves into columns, by size, roundness or ingredi
 be piled by bulk, as the eye weighs them, or by count, as the score does, and two notes say whether
 big or bright grains may have misled you. Five beaches make a walk.
 
-    stet run --watch    # serves it at http://127.0.0.1:8080
-    stet test           # the page tests need Chromium
+    stet run --watch       # serves it at http://127.0.0.1:8080
+    stet test --scripts    # the page tests need Chromium, and the scripts Python too
     stet prove
 
-Stet's pages are experimental, and this one has been tried only in Chromium.
+Stet's pages are experimental, and this one has been tried only in Chromium, and not on a real phone.
+
+## Questions for the owner
+
+1. **Should coral count as bright when there's no shell?** Only shell does. A beach of 15% coral in
+   dark rock gets two thirds of its light from the coral, but a player who mixes 50% is told "No
+   glitter to mislead you". About one beach in forty has no shell and at most half coral. The note
+   could go by the brightest ingredient that's there.
+2. **Should big grains be blamed for too much variety?** They're blamed only for a mix that's too
+   coarse on average. One that's the right size and 12 notches too jumbled is told "You saw past the
+   big grains". The note could weigh both.
+3. **Should a reload keep the walk?** It loses the beaches so far, the property to vary next and the
+   timer's switch. Keeping them would mean saving the walk after each press.
+4. **Should every walk count toward the best?** An untimed one does, and so does one from a `?seed=`
+   address, whose first answer can be read and then replayed. Those could be left out.
+5. **Should the right blend always earn full points?** Grains are whole and their shares are rounded,
+   so it can lose up to 8 if the size or variety is wrong. The brief scores the visible grains, so
+   they're lost. A gap of a grain or so could be forgiven.
 
 ## Where the brief was silent
 
@@ -28,6 +45,8 @@ Stet's pages are experimental, and this one has been tried only in Chromium.
 - There's one more look, of four seconds, at each beach, and a switch turns the timer off.
 - A look scrolls the whole loupe and its timer into view, and the loupe is never taller than the
   window. A phone shows one loupe at a time until they're sieved, and so does a short, wide window.
+- The mix stays on the screen while the dials are turned, and sieving scrolls to the beach's columns.
+  In a narrow window the score is below them, and the page goes there only when it's asked to.
 - The best walk's total is saved as its fifth beach is sieved, timed or not. A reload starts a new
   walk, and an address such as `/?seed=7` always starts at the same beach.
 
@@ -53,12 +72,16 @@ grains that are drawn, and never from the dials.
   row they also check points on the grains' outlines, and that the floor between them is bare. Other
   tests check that an outline stays inside its circle, and is rounder at each notch.
 - Only tested: that the whole pinch is on the screen during both looks, at the size that the mix is
-  shown. That's tried in nine windows, from 568 by 320 up, and as a phone is turned.
+  shown. That's tried in nine windows, from 568 by 320 up, as a phone is turned, and as its address
+  bar slides away. Other tests try nine windows for the mix, the columns and the score.
+- Only tested: that every picture comes back after the browser has wiped its canvases, as it does
+  when its graphics process restarts.
 
 **A beach is seen, mixed and logged once.** These are proved of each public method that changes a
 walk, including any that's added later.
 - Proved: a beach keeps the same pinch until it's left, and the player's changes only when the dials
   are set. A beach can't be sieved before it's been looked at, and has no more than two looks.
+- Proved: a new walk, and moving on to a beach, put the dials in the middle, whatever the beach is.
 - Proved: sieving adds the two pinches on the table to the log. Nothing else changes the log until a
   new walk empties it, and a walk ends with five beaches in it.
 - Proved: once a beach is sieved, nothing changes until the player moves on, and that never leads
@@ -96,11 +119,12 @@ It's all in site/src.
 |-|-|
 | Rules | `recipe`, `grain`, `scoop`, `packing`, `pinch`, `texture`, `score`, `sieve`, `lures`, `coast`, `walk` |
 | Geometry | `outline`, `layout`, `piles`, `scene` |
-| Painting | `grain_art`, `sprites`, `scenery`, `water`, `picture` |
+| Painting | `grain_art`, `sprites`, `scenery`, `water`, `picture`, `wipes` |
 | State and views | `game`, `app`, `samples`, `workbench`, `dials`, `field_guide`, `sorting`, `findings`, `scorecard`, `logbook` |
 
 The page tests share helpers.tests, which plays the game, and canvas_helpers.tests, which reads sand
-back from a canvas.
+back from a canvas. The scripts in site/test drive the built site in Chromium, for the wiped canvases
+and the address bar, which a page test can't imitate.
 
 It uses Stet's look, its tabs, its two-thumbed slider and extra/data_table. The counts under the
 tubes are a plain list and not a data table, since they're labels that have to line up with a canvas.
