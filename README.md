@@ -24,22 +24,16 @@ Stet's pages are experimental, and this one has been tried only in Chromium, and
 2. **Should big grains be blamed for too much variety?** They're blamed only for a mix that's too
    coarse on average. One that's the right size and 12 notches too jumbled is told "You saw past the
    big grains". The note could weigh both.
-3. **Should a reload keep the walk?** It loses the beaches so far, the property to vary next and the
-   timer's switch. Keeping them would mean saving the walk after each press.
-4. **Should every walk count toward the best?** An untimed one does, and so does one from a `?seed=`
-   address, whose first answer can be read and then replayed. Those could be left out.
-5. **Should the right blend always earn full points?** Grains are whole and their shares are rounded,
-   so it can lose up to 8 if the size or variety is wrong. The brief scores the visible grains, so
-   they're lost. A gap of a grain or so could be forgiven.
 
-## Where the brief was silent
+## Rules that the brief doesn't give
 
 - **"Matched worst"** means on the beach just played, and not on average. A tie goes to the dial that
   comes first. The rule carries on from the end of one walk to the start of the next.
 - **"Varies most"** means from the beach before. That property moves at least 7 of its dial's 20
   notches, and each of the others moves 1 to 4.
 - **The score** is the average of the four properties' points. Each falls evenly from 100 to nothing,
-  which is about nine notches out. Every grain counts once, whatever its size.
+  which is about nine notches out. Every grain counts once, whatever its size. It goes by the visible
+  grains even where that costs the right blend a few points, as it can if the size or variety is wrong.
 - **A pinch is a fair sample.** A recipe fixes its grains' widths and roundnesses, and how many are
   of each ingredient. Chance decides which is which, and each one's outline, tint and place.
 - There's one more look, of four seconds, at each beach, and a switch turns the timer off.
@@ -47,8 +41,9 @@ Stet's pages are experimental, and this one has been tried only in Chromium, and
   window. A phone shows one loupe at a time until they're sieved, and so does a short, wide window.
 - The mix stays on the screen while the dials are turned, and sieving scrolls to the beach's columns.
   In a narrow window the score is below them, and the page goes there only when it's asked to.
-- The best walk's total is saved as its fifth beach is sieved, timed or not. A reload starts a new
-  walk, and an address such as `/?seed=7` always starts at the same beach.
+- A reload starts a new walk, and an address such as `/?seed=7` always starts at the same beach.
+- Every finished walk counts toward the best, timed or not, and whatever its address. Its total is
+  saved as its fifth beach is sieved, and a saved best is believed.
 
 ## The rules, and how they're kept
 
