@@ -1,10 +1,15 @@
-import test_tabs { css, wait }
+import test_tabs { BrowserTab, css, wait }
 import ./canvas_helpers { in_loupe, minerals_at }
 import ./helpers { colors_in, glimpse, is_warm, mix_and_sieve, open_game, seed, turtle_notch }
-import ./recipe { Blend, Recipe }
+import ./recipe { Blend, Recipe, middling }
 import ./walk { Walk }
 
 with test_tabs
+
+// A note's heading, and its sentences.
+fn note_on(tab: BrowserTab, lure: Lure) -> List<Text> {
+  tab.texts(css(".lure-{lure.name} :is(h3, p)"))
+}
 
 test "a mix that's too coarse and too shelly is told what may have led it there" {
   tab = open_game()
@@ -17,6 +22,17 @@ test "a mix that's too coarse and too shelly is told what may have led it there"
     "The beach's 11 biggest were 10% of its grains, and 18% of the sand in view. Your mix was 21% coarser.",
     "Shell was 44% of the beach's grains, and gave 80% of its light. Your mix was 70% shell.",
   ]
+}
+
+test "a mix of the right size and far too much variety is told that big grains may have fooled it" {
+  tab = open_game()
+  mix_and_sieve(tab, Recipe { ..middling, size: 16, variety: 15 })
+  expect note_on(tab, :big) == [
+    "The big grains may have fooled you",
+    "The beach's 11 biggest were 10% of its grains, and 18% of the sand in view. Your average grain was just as wide. Its variety was ±36%, against the beach's ±12%.",
+  ]
+
+  expect tab.texts(css(".total")) == ["47"]
 }
 
 test "showing the bright grains dims the rest, until it's turned off or the beach is left" {

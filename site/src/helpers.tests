@@ -13,8 +13,8 @@ pub const turtle_notch = Recipe {
 }
 
 // Opens the page, with few enough frames that waiting is quick.
-pub fn open_game() -> BrowserTab {
-  tab = open_tab("/?seed={seed}")
+pub fn open_game(start: Int = seed) -> BrowserTab {
+  tab = open_tab("/?seed={start}")
   tab.set_frame_rate(5)
   tab
 }
