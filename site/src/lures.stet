@@ -2,7 +2,7 @@
 // mix leans their way.
 import ./grain { Grain, percent }
 import ./recipe { Mineral }
-import ./texture { measure }
+import ./texture { Texture, measure }
 
 pub type Lure = big | bright
 
@@ -45,6 +45,12 @@ fn attention(grain: Grain, lure: Lure) -> Int {
 
 pub fn examine(beach: [Grain], mix: [Grain], lure: Lure) -> Finding {
   require beach.size > 0 and mix.size > 0
+  claim if lure == :big { is_verdict_on_big(result, measure(beach), measure(mix)) }
+
+  // Nobody is told that she saw past the big grains when her variety is 4 or more points out.
+  claim if lure == :big and result.outcome == :resisted {
+    (measure(mix).spread - measure(beach).spread).abs() < 4
+  }
 
   chosen = standouts(beach, lure)
   share = percent(chosen.size, beach.size)
@@ -59,6 +65,21 @@ pub fn examine(beach: [Grain], mix: [Grain], lure: Lure) -> Finding {
     impression,
     lean,
     outcome: outcome_of(impression - share, lean),
+  }
+}
+
+// Size decides if it's 8% out, to the nearest percent, and otherwise variety does. The limits are
+// written out, so that a slip in one of the constants can't change these too.
+spec fn is_verdict_on_big(finding: Finding, beach: Texture, mix: Texture) -> Bool {
+  is_size_out = 200 * (mix.width - beach.width).abs() >= 15 * beach.width
+  is_variety_out = (mix.spread - beach.spread).abs() >= 4
+  has_giants = finding.impression - finding.share >= 8
+  is_over = if is_size_out { mix.width > beach.width } else { mix.spread > beach.spread }
+  match finding.outcome {
+    :absent => not has_giants
+    :followed => has_giants and (is_size_out or is_variety_out) and is_over
+    :opposed => has_giants and (is_size_out or is_variety_out) and not is_over
+    :resisted => has_giants and not is_size_out and not is_variety_out
   }
 }
 
