@@ -21,9 +21,6 @@ Stet's pages are experimental, and this one has been tried only in Chromium, and
    dark rock gets two thirds of its light from the coral, but a player who mixes 50% is told "No
    glitter to mislead you". About one beach in forty has no shell and at most half coral. The note
    could go by the brightest ingredient that's there.
-2. **Should big grains be blamed for too much variety?** They're blamed only for a mix that's too
-   coarse on average. One that's the right size and 12 notches too jumbled is told "You saw past the
-   big grains". The note could weigh both.
 
 ## Rules that the brief doesn't give
 
@@ -36,6 +33,11 @@ Stet's pages are experimental, and this one has been tried only in Chromium, and
   grains even where that costs the right blend a few points, as it can if the size or variety is wrong.
 - **A pinch is a fair sample.** A recipe fixes its grains' widths and roundnesses, and how many are
   of each ingredient. Chance decides which is which, and each one's outline, tint and place.
+- **The note on big grains** is about the beach's widest tenth. They stood out if their share of the
+  sand in view is 8 or more points above their share of the grains, and otherwise there were "No
+  giants to mislead you". They "may have fooled you" if the mix is at least 8% coarser, and "weren't
+  to blame" if it's that much finer. Between those, variety decides in the same way, at 4 points above
+  or below the beach's. Whenever it's that far out, the note ends with both figures.
 - There's one more look, of four seconds, at each beach, and a switch turns the timer off.
 - A look scrolls the whole loupe and its timer into view, and the loupe is never taller than the
   window. A phone shows one loupe at a time until they're sieved, and so does a short, wide window.

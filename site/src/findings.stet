@@ -1,6 +1,7 @@
 // Tells the player what the sieves say about the beach's big and bright grains.
 import ./game
-import ./lures { Finding, Lure, Outcome, examine }
+import ./lures { Finding, Lure, Outcome, examine, is_variety_out }
+import ./texture { Texture, measure }
 
 table heading(lure: Lure, outcome: Outcome) -> Str {
   :big    | :absent   => "No giants to mislead you"
@@ -30,10 +31,20 @@ fn leaning(lure: Lure, finding: Finding) -> Text {
   }
 }
 
+fn note(lure: Lure, finding: Finding, seen: Texture, made: Texture) -> Text {
+  sentences = "{evidence(lure, finding)} {leaning(lure, finding)}"
+  if lure != :big or not is_variety_out(seen, made) { return sentences }
+
+  "{sentences} Its variety was ±{made.spread}%, against the beach's ±{seen.spread}%."
+}
+
 pub view Findings() {
+  live beach = game.walk.sample.grains
+  live mix = game.walk.mix.grains
+
   <div class="findings">
     for lure in Lure.all {
-      finding = examine(game.walk.sample.grains, game.walk.mix.grains, lure)
+      finding = examine(@beach, @mix, lure)
       <article class="lure-{lure.name}" class.followed={finding.outcome == :followed}>
         <h3>{heading(lure, finding.outcome)}</h3>
         <button
@@ -44,7 +55,7 @@ pub view Findings() {
         >
           "Show"
         </button>
-        <p>"{evidence(lure, finding)} {leaning(lure, finding)}"</p>
+        <p>{note(lure, finding, measure(@beach), measure(@mix))}</p>
       </article>
     }
   </div>

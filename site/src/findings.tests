@@ -11,6 +11,15 @@ fn note_on(tab: BrowserTab, lure: Lure) -> List<Text> {
   tab.texts(css(".lure-{lure.name} :is(h3, p)"))
 }
 
+// The first beach is sieved with no dial touched.
+fn open_second_beach(start: Int) -> BrowserTab {
+  tab = open_game(start: start)
+  glimpse(tab)
+  for button in ["Sieve both", "Skip to the score", "Next beach"] { tab.click(button) }
+
+  tab
+}
+
 test "a mix that's too coarse and too shelly is told what may have led it there" {
   tab = open_game()
   mix_and_sieve(tab, Recipe { ..turtle_notch, size: 20, blend: Blend { coral: 2, shell: 14 } })
@@ -33,6 +42,34 @@ test "a mix of the right size and far too much variety is told that big grains m
   ]
 
   expect tab.texts(css(".total")) == ["47"]
+}
+
+test "variety decides from four points out, either way, and only then is it mentioned" {
+  set_time_limit(120s)
+  (start, size, variety, title, ending) = each(
+    (7, 16, 5, "The big grains may have fooled you", "±16%, against the beach's ±12%."),
+    (7, 16, 4, "You saw past the big grains", "Your average grain was just as wide."),
+    (11, 13, 11, "The big grains weren't to blame", "±28%, against the beach's ±32%."),
+  )
+  tab = open_game(start: start)
+  mix_and_sieve(tab, Recipe { ..middling, size, variety })
+  expect note_on(tab, :big)[0] == title and note_on(tab, :big)[1].ends_with(ending)
+}
+
+test "a mix that's much too fine keeps its heading, and is told of its variety too" {
+  tab = open_game()
+  mix_and_sieve(tab, middling)
+  expect note_on(tab, :big) == [
+    "The big grains weren't to blame",
+    "The beach's 11 biggest were 10% of its grains, and 18% of the sand in view. Your mix was 25% finer. Its variety was ±26%, against the beach's ±12%.",
+  ]
+}
+
+test "an even beach has no giants to blame, but a jumbled mix is still told of its variety" {
+  tab = open_second_beach(21)
+  mix_and_sieve(tab, middling)
+  expect note_on(tab, :big)[0] == "No giants to mislead you"
+  expect note_on(tab, :big)[1].ends_with("Its variety was ±26%, against the beach's ±6%.")
 }
 
 test "showing the bright grains dims the rest, until it's turned off or the beach is left" {

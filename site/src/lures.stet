@@ -23,6 +23,9 @@ pub data Finding {
 const least_lean = 8
 const least_pull = 8
 
+// This is in points of variety, and is about two notches.
+const least_variety_gap = 4
+
 // Roughly what percentage of the light each ingredient throws back, as it's painted.
 table shine(mineral: Mineral) -> Int {
   :shell => 78
@@ -58,33 +61,38 @@ pub fn examine(beach: [Grain], mix: [Grain], lure: Lure) -> Finding {
     chosen.sum(index => attention(beach[index], lure)),
     beach.sum(grain => attention(grain, lure)),
   )
-  lean = lean_of(beach, mix, lure)
-  Finding {
-    count: chosen.size,
-    share,
-    impression,
-    lean,
-    outcome: outcome_of(impression - share, lean),
+  (seen, made) = (measure(beach), measure(mix))
+  lean = lean_of(seen, made, lure)
+  var outcome = outcome_of(impression - share, lean)
+
+  // Big grains make sand look more jumbled, as well as coarser.
+  if lure == :big and outcome == :resisted and is_variety_out(seen, made) {
+    outcome = if made.spread > seen.spread { :followed } else { :opposed }
   }
+
+  Finding { count: chosen.size, share, impression, lean, outcome }
+}
+
+pub fn is_variety_out(seen: Texture, made: Texture) -> Bool {
+  (made.spread - seen.spread).abs() >= least_variety_gap
 }
 
 // Size decides if it's 8% out, to the nearest percent, and otherwise variety does. The limits are
 // written out, so that a slip in one of the constants can't change these too.
 spec fn is_verdict_on_big(finding: Finding, beach: Texture, mix: Texture) -> Bool {
   is_size_out = 200 * (mix.width - beach.width).abs() >= 15 * beach.width
-  is_variety_out = (mix.spread - beach.spread).abs() >= 4
+  is_spread_out = (mix.spread - beach.spread).abs() >= 4
   has_giants = finding.impression - finding.share >= 8
   is_over = if is_size_out { mix.width > beach.width } else { mix.spread > beach.spread }
   match finding.outcome {
     :absent => not has_giants
-    :followed => has_giants and (is_size_out or is_variety_out) and is_over
-    :opposed => has_giants and (is_size_out or is_variety_out) and not is_over
-    :resisted => has_giants and not is_size_out and not is_variety_out
+    :followed => has_giants and (is_size_out or is_spread_out) and is_over
+    :opposed => has_giants and (is_size_out or is_spread_out) and not is_over
+    :resisted => has_giants and not is_size_out and not is_spread_out
   }
 }
 
-fn lean_of(beach: [Grain], mix: [Grain], lure: Lure) -> Int {
-  (seen, made) = (measure(beach), measure(mix))
+fn lean_of(seen: Texture, made: Texture, lure: Lure) -> Int {
   if lure == :bright { return made.shell - seen.shell }
 
   gap = percent((made.width - seen.width).abs(), seen.width)

@@ -17,12 +17,22 @@ test "one grain in ten can be most of what's seen" {
   expect examine(beach(), beach(), :bright).impression == 97
 }
 
-test "big grains are blamed only for a mix that's too coarse" {
-  outcomes = [540, 535, 465, 460].map(width => {
-    examine(beach(), grains_of(5, Width(width), :rock), :big).outcome
-  })
+// Two grains with this average width and variety. The beach's is ±36%.
+fn pair_of(width: Int, spread: Int) -> List<Grain> {
+  gap = width * spread / 100
+  grains_of(1, Width(width + gap), :rock) + grains_of(1, Width(width - gap), :rock)
+}
 
+test "big grains are blamed for a mix that's too coarse" {
+  outcomes = [540, 535, 465, 460].map(width => examine(beach(), pair_of(width, 36), :big).outcome)
   expect outcomes == [:followed, :resisted, :resisted, :opposed]
+}
+
+test "big grains are blamed for a mix that's too jumbled, unless its size is out" {
+  outcomes = [40, 39, 33, 32].map(spread => examine(beach(), pair_of(500, spread), :big).outcome)
+  expect outcomes == [:followed, :resisted, :resisted, :opposed]
+  expect examine(beach(), pair_of(540, 0), :big).outcome == :followed
+  expect examine(beach(), pair_of(460, 60), :big).outcome == :opposed
 }
 
 test "bright grains are blamed only for a mix with too much shell" {
