@@ -72,6 +72,23 @@ test "an even beach has no giants to blame, but a jumbled mix is still told of i
   expect note_on(tab, :big)[1].ends_with("Its variety was ±26%, against the beach's ±6%.")
 }
 
+// Seed 159's second beach has nine coral grains in dark rock.
+const noddy_cay = Recipe {
+  size: 16,
+  variety: 17,
+  roundness: 13,
+  blend: Blend { coral: 2, shell: 0 },
+}
+
+test "five times too much coral is told that the coral may have fooled it" {
+  tab = open_second_beach(159)
+  mix_and_sieve(tab, Recipe { ..noddy_cay, blend: Blend { coral: 10, shell: 0 } })
+  expect note_on(tab, :bright) == [
+    "The bright coral grains may have fooled you",
+    "Coral was 10% of the beach's grains, and gave 56% of its light. Your mix was 51% coral.",
+  ]
+}
+
 test "showing the bright grains dims the rest, until it's turned off or the beach is left" {
   tab = open_game()
   mix_and_sieve(tab, Recipe { ..turtle_notch, blend: Blend { coral: 20, shell: 0 } })
