@@ -55,6 +55,12 @@ pub fn examine(beach: [Grain], mix: [Grain], lure: Lure) -> Finding {
     (measure(mix).spread - measure(beach).spread).abs() < 4
   }
 
+  // Too much of any bright ingredient that stood out is always warned of.
+  claim if lure == :bright
+      and (may_have_fooled(:shell, beach, mix) or may_have_fooled(:coral, beach, mix)) {
+    result.outcome == :followed
+  }
+
   chosen = standouts(beach, lure)
   share = percent(chosen.size, beach.size)
   impression = percent(
@@ -90,6 +96,26 @@ spec fn is_verdict_on_big(finding: Finding, beach: Texture, mix: Texture) -> Boo
     :opposed => has_giants and (is_size_out or is_spread_out) and not is_over
     :resisted => has_giants and not is_size_out and not is_spread_out
   }
+}
+
+spec fn may_have_fooled(mineral: Mineral, beach: [Grain], mix: [Grain]) -> Bool {
+  stood_out(mineral, beach) and share_in(mix, mineral) - share_in(beach, mineral) >= 8
+}
+
+// Whether it gave at least 8 points more of the light than its share of the grains.
+spec fn stood_out(mineral: Mineral, grains: [Grain]) -> Bool {
+  its_light = grains.filter(grain => grain.mineral == mineral).sum(light_of)
+  nearest_percent(its_light, grains.sum(light_of)) - share_in(grains, mineral) >= 8
+}
+
+spec fn light_of(grain: Grain) -> Int { grain.width * grain.width * shine(grain.mineral) }
+
+spec fn share_in(grains: [Grain], mineral: Mineral) -> Int {
+  nearest_percent(grains.count(grain => grain.mineral == mineral), grains.size)
+}
+
+spec fn nearest_percent(part: Int, whole: Int) -> Int {
+  if whole > 0 { (200 * part + whole) / (2 * whole) } else { 0 }
 }
 
 fn lean_of(seen: Texture, made: Texture, lure: Lure) -> Int {
