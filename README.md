@@ -15,13 +15,6 @@ big or bright grains may have misled you. Five beaches make a walk.
 
 Stet's pages are experimental, and this one has been tried only in Chromium, and not on a real phone.
 
-## Questions for the owner
-
-1. **Should coral count as bright when there's no shell?** Only shell does. A beach of 15% coral in
-   dark rock gets two thirds of its light from the coral, but a player who mixes 50% is told "No
-   glitter to mislead you". About one beach in forty has no shell and at most half coral. The note
-   could go by the brightest ingredient that's there.
-
 ## Rules that the brief doesn't give
 
 - **"Matched worst"** means on the beach just played, and not on average. A tie goes to the dial that
@@ -38,6 +31,11 @@ Stet's pages are experimental, and this one has been tried only in Chromium, and
   giants to mislead you". They "may have fooled you" if the mix is at least 8% coarser, and "weren't
   to blame" if it's that much finer. Between those, variety decides in the same way, at 4 points above
   or below the beach's. Whenever it's that far out, the note ends with both figures.
+- **The note on bright grains** judges shell and coral alike. Either stood out if its share of the
+  light is 8 or more points above its share of the grains. It "may have fooled you" if the mix has 8
+  or more points too much of it, and wasn't to blame with that much too little. The note is about
+  coral if the beach has coral and no shell, or if coral may have fooled the player and shell didn't.
+  Otherwise it's about shell. Show lights that ingredient in both samples.
 - There's one more look, of four seconds, at each beach, and a switch turns the timer off.
 - A look scrolls the whole loupe and its timer into view, and the loupe is never taller than the
   window. A phone shows one loupe at a time until they're sieved, and so does a short, wide window.
@@ -104,9 +102,18 @@ walk, including any that's added later.
 - Only tested: the counting of notches between two recipes, which that proof takes as given, and that
   the leap is also the largest change when the two beaches' grains are measured.
 
-That no two grains are alike, that the wave hides a beach outside its looks, the timer, and the notes
-on big and bright grains are only tested. Those notes go by each grain's circle and a rough brightness
+**The notes give no all-clear after a bad miss.** They go by each grain's circle and a rough brightness
 for each ingredient, so they can say that a mix leans toward a lure, but not why.
+- Proved: the verdict is never "saw past the big grains" when the variety is 4 or more points out.
+- Proved: if shell or coral stood out, and the mix has 8 or more points too much of it, the verdict on
+  bright grains is "may have fooled you".
+- Proved: both verdicts, and the choice of shell or coral, follow the rules above. The grains that
+  are picked out for an ingredient are just those that are made of it.
+- Only tested: finding the widest tenth and its shares, which decide whether there were giants; each
+  ingredient's brightness; the words and figures that a verdict is shown in; and what Show lights.
+
+That no two grains are alike, that the wave hides a beach outside its looks, and the timer are only
+tested.
 
 ## The code
 

@@ -1,39 +1,44 @@
 // Tells the player what the sieves say about the beach's big and bright grains.
 import ./game
-import ./lures { Finding, Lure, Outcome, examine, is_variety_out }
+import ./lures { Finding, Lure, examine, is_variety_out }
 import ./texture { Texture, measure }
 
-table heading(lure: Lure, outcome: Outcome) -> Str {
-  :big    | :absent   => "No giants to mislead you"
-  :big    | :followed => "The big grains may have fooled you"
-  :big    | :resisted => "You saw past the big grains"
-  :big    | :opposed  => "The big grains weren't to blame"
-  :bright | :absent   => "No glitter to mislead you"
-  :bright | :followed => "The bright chips may have fooled you"
-  :bright | :resisted => "You saw past the bright chips"
-  :bright | :opposed  => "The bright chips weren't to blame"
-}
+fn heading(finding: Finding) -> Text {
+  grains = match finding.suspects {
+    :widest_tenth => "big grains"
+    :made_of(:coral) => "bright coral grains"
+    :made_of(_) => "bright chips"
+  }
 
-fn evidence(lure: Lure, finding: Finding) -> Text {
-  match lure {
-    :big => "The beach's {finding.count} biggest were {finding.share}% of its grains, and {finding.impression}% of the sand in view."
-    :bright if finding.count == 0 => "The beach had no shell."
-    :bright => "Shell was {finding.share}% of the beach's grains, and gave {finding.impression}% of its light."
+  match finding.outcome {
+    :absent if finding.suspects == :widest_tenth => "No giants to mislead you"
+    :absent => "No bright grains stood out"
+    :followed => "The {grains} may have fooled you"
+    :resisted => "You saw past the {grains}"
+    :opposed => "The {grains} weren't to blame"
   }
 }
 
-fn leaning(lure: Lure, finding: Finding) -> Text {
-  match lure {
-    :big if finding.lean == 0 => "Your average grain was just as wide."
-    :big =>
+fn evidence(finding: Finding) -> Text {
+  match finding.suspects {
+    :widest_tenth => "The beach's {finding.count} biggest were {finding.share}% of its grains, and {finding.impression}% of the sand in view."
+    :made_of(mineral) if finding.count == 0 => "The beach had no {mineral.name}."
+    :made_of(mineral) => "{mineral.label} was {finding.share}% of the beach's grains, and gave {finding.impression}% of its light."
+  }
+}
+
+fn leaning(finding: Finding) -> Text {
+  match finding.suspects {
+    :widest_tenth if finding.lean == 0 => "Your average grain was just as wide."
+    :widest_tenth =>
       "Your mix was {finding.lean.abs()}% {if finding.lean > 0 { "coarser" } else { "finer" }}."
-    :bright => "Your mix was {finding.share + finding.lean}% shell."
+    :made_of(mineral) => "Your mix was {finding.share + finding.lean}% {mineral.name}."
   }
 }
 
-fn note(lure: Lure, finding: Finding, seen: Texture, made: Texture) -> Text {
-  sentences = "{evidence(lure, finding)} {leaning(lure, finding)}"
-  if lure != :big or not is_variety_out(seen, made) { return sentences }
+fn note(finding: Finding, seen: Texture, made: Texture) -> Text {
+  sentences = "{evidence(finding)} {leaning(finding)}"
+  if finding.suspects != :widest_tenth or not is_variety_out(seen, made) { return sentences }
 
   "{sentences} Its variety was ±{made.spread}%, against the beach's ±{seen.spread}%."
 }
@@ -46,16 +51,16 @@ pub view Findings() {
     for lure in Lure.all {
       finding = examine(@beach, @mix, lure)
       <article class="lure-{lure.name}" class.followed={finding.outcome == :followed}>
-        <h3>{heading(lure, finding.outcome)}</h3>
+        <h3>{heading(finding)}</h3>
         <button
           class="small"
           aria-label="Show the {lure.name} grains"
-          aria-pressed={game.spotlight == lure}
-          on.click={game.toggle_spotlight(lure)}
+          aria-pressed={game.spotlight == finding.suspects}
+          on.click={game.toggle_spotlight(finding.suspects)}
         >
           "Show"
         </button>
-        <p>{note(lure, finding, measure(@beach), measure(@mix))}</p>
+        <p>{note(finding, measure(@beach), measure(@mix))}</p>
       </article>
     }
   </div>

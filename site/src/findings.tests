@@ -1,6 +1,8 @@
 import test_tabs { BrowserTab, css, wait }
 import ./canvas_helpers { in_loupe, minerals_at }
-import ./helpers { colors_in, glimpse, is_warm, mix_and_sieve, open_game, seed, turtle_notch }
+import ./helpers {
+  colors_in, follow_dials, glimpse, is_warm, mix_and_sieve, open_game, seed, turtle_notch,
+}
 import ./recipe { Blend, Recipe, middling }
 import ./walk { Walk }
 
@@ -89,6 +91,46 @@ test "five times too much coral is told that the coral may have fooled it" {
   ]
 }
 
+test "the right amount of coral has seen past it" {
+  tab = open_second_beach(159)
+  mix_and_sieve(tab, noddy_cay)
+  expect note_on(tab, :bright)[0] == "You saw past the bright coral grains"
+  expect tab.texts(css(".total")) == ["100"]
+}
+
+test "on a beach with both, the note is about coral only if it alone may have fooled the player" {
+  set_time_limit(120s)
+  (blend, title, sentences) = each(
+    (
+      Blend { coral: 10, shell: 1 },
+      "The bright coral grains may have fooled you",
+      "Coral was 20% of the beach's grains, and gave 45% of its light. Your mix was 50% coral.",
+    ),
+    (
+      Blend { coral: 10, shell: 5 },
+      "The bright chips may have fooled you",
+      "Shell was 5% of the beach's grains, and gave 38% of its light. Your mix was 25% shell.",
+    ),
+    (
+      Blend { coral: 4, shell: 1 },
+      "You saw past the bright chips",
+      "Shell was 5% of the beach's grains, and gave 38% of its light. Your mix was 5% shell.",
+    ),
+  )
+  tab = open_second_beach(118)
+  mix_and_sieve(tab, Recipe { ..middling, size: 9, variety: 11, blend })
+  expect note_on(tab, :bright) == [title, sentences]
+}
+
+test "on a beach that's nearly all shell, no bright grains stood out" {
+  tab = open_second_beach(23)
+  mix_and_sieve(tab, middling)
+  expect note_on(tab, :bright) == [
+    "No bright grains stood out",
+    "Shell was 90% of the beach's grains, and gave 94% of its light. Your mix was 30% shell.",
+  ]
+}
+
 test "showing the bright grains dims the rest, until it's turned off or the beach is left" {
   tab = open_game()
   mix_and_sieve(tab, Recipe { ..turtle_notch, blend: Blend { coral: 20, shell: 0 } })
@@ -124,6 +166,32 @@ test "the grains that are picked out are the widest tenth, or the shell, and no 
         is_picked = if lure == :big { i < tenth } else { grain.mineral == :shell }
         expect (painted[i] == grain.mineral) == is_picked
       }
+    }
+  }
+}
+
+test "a note about coral picks out the coral in both samples, even if the mix has shell" {
+  set_time_limit(120s)
+  recipe = Recipe { ..noddy_cay, blend: Blend { coral: 10, shell: each(0, 4) } }
+  var walk = Walk(159)
+  walk.look()
+  walk.look_away()
+  walk.sieve()
+  walk.move_on()
+  follow_dials(edit walk, recipe)
+
+  tab = open_second_beach(159)
+  tab.resize(1280, 800, pixel_ratio: 2.0)
+  mix_and_sieve(tab, recipe)
+  tab.click("Loupes")
+  tab.click("Show the bright grains")
+  wait(1.5s)
+  expect tab.attribute("Show the bright grains", "aria-pressed") == "true"
+  for (side, pinch, corals) in [("beach", walk.sample, 9), ("mix", walk.mix, 44)] {
+    painted = minerals_at(tab, css("#picture-{side}"), in_loupe(pinch))
+    expect painted.count(mineral => mineral == :coral) == corals
+    for i, grain in pinch.grains {
+      expect (painted[i] == grain.mineral) == (grain.mineral == :coral)
     }
   }
 }

@@ -1,7 +1,7 @@
 // The page's state, and what the controls do to it.
 import router
 import storage
-import ./lures { Lure }
+import ./lures { Suspects }
 import ./piles { Weighing, pile_both }
 import ./recipe { Recipe }
 import ./scene { Scene, sift_seconds }
@@ -28,7 +28,7 @@ pub var seconds_looked = 0.0
 
 pub var tray = Tray.loupes
 pub var weighing = Weighing.bulk
-pub var spotlight: Lure? = none
+pub var spotlight: Suspects? = none
 
 live best = storage.slot("best-walk", 0)
 pub live best_total = max(@best.value, @walk.total())
@@ -78,8 +78,8 @@ pub fn skip_to_score() {
 
 pub fn weigh_by(weighing: Weighing) { @weighing = weighing }
 
-pub fn toggle_spotlight(lure: Lure) {
-  @spotlight = if @spotlight == lure { none } else { lure }
+pub fn toggle_spotlight(suspects: Suspects) {
+  @spotlight = if @spotlight == suspects { none } else { suspects }
   if @spotlight is not none { scroll_to_beach() }
 }
 

@@ -6,10 +6,14 @@ import ./texture { Texture, measure }
 
 pub type Lure = big | bright
 
+// The grains that a note is about.
+pub type Suspects = widest_tenth | made_of(Mineral)
+
 // `absent` means that these grains drew little more than their share of attention.
 pub type Outcome = absent | followed | resisted | opposed
 
 pub data Finding {
+  suspects: Suspects,
   count: Int,
   // These two are percentages of the beach's sample: of its grains, and of its area or its light.
   share: Int,
@@ -33,22 +37,36 @@ table shine(mineral: Mineral) -> Int {
   :rock  => 3
 }
 
-// The positions of the widest tenth of the grains, or of the shell chips.
-pub fn standouts(grains: [Grain], lure: Lure) -> List<Int> {
-  everyone = List.filled_by(grains.size, index => index)
-  match lure {
-    :big => everyone.sorted_by(index => -grains[index].width)[..grains.size.ceil_div(10)]
-    :bright => everyone.filter(index => grains[index].mineral == :shell)
+// The suspects' positions among the grains.
+pub fn standouts(grains: [Grain], suspects: Suspects) -> List<Int> {
+  claim if suspects is :made_of(mineral) {
+    result.map(index => grains[index]) == grains.filter(grain => grain.mineral == mineral)
   }
+
+  :made_of(mineral) = suspects else {
+    everyone = List.filled_by(grains.size, index => index)
+    return everyone.sorted_by(index => -grains[index].width)[..grains.size.ceil_div(10)]
+  }
+
+  var found = List<Int>()
+  for index, grain in grains {
+    if grain.mineral == mineral { found.push(index) }
+  }
+
+  found
 }
 
-fn attention(grain: Grain, lure: Lure) -> Int {
-  grain.width * grain.width * (if lure == :bright { shine(grain.mineral) } else { 1 })
+fn attention(grain: Grain, suspects: Suspects) -> Int {
+  grain.width * grain.width * (if suspects is :made_of(_) { shine(grain.mineral) } else { 1 })
 }
 
 pub fn examine(beach: [Grain], mix: [Grain], lure: Lure) -> Finding {
   require beach.size > 0 and mix.size > 0
-  claim if lure == :big { is_verdict_on_big(result, measure(beach), measure(mix)) }
+  claim if lure == :big {
+    result.suspects == :widest_tenth and is_verdict_on_big(result, measure(beach), measure(mix))
+  } else {
+    is_verdict_on(if is_about_coral(beach, mix) { :coral } else { :shell }, result, beach, mix)
+  }
 
   // Nobody is told that she saw past the big grains when her variety is 4 or more points out.
   claim if lure == :big and result.outcome == :resisted {
@@ -61,22 +79,47 @@ pub fn examine(beach: [Grain], mix: [Grain], lure: Lure) -> Finding {
     result.outcome == :followed
   }
 
-  chosen = standouts(beach, lure)
+  if lure == :big { return weigh(beach, mix, :widest_tenth) }
+
+  (shell, coral) = (weigh(beach, mix, :made_of(:shell)), weigh(beach, mix, :made_of(:coral)))
+  has_only_coral = coral.count > 0 and shell.count == 0
+  only_coral_fooled = coral.outcome == :followed and shell.outcome != :followed
+  if has_only_coral or only_coral_fooled { coral } else { shell }
+}
+
+fn weigh(beach: [Grain], mix: [Grain], suspects: Suspects) -> Finding {
+  require beach.size > 0 and mix.size > 0
+  claim if suspects is :made_of(mineral) {
+    is_verdict_on(mineral, result, beach, mix)
+      and result.count == beach.count(grain => grain.mineral == mineral)
+  }
+
+  chosen = standouts(beach, suspects).map(index => beach[index])
   share = percent(chosen.size, beach.size)
   impression = percent(
-    chosen.sum(index => attention(beach[index], lure)),
-    beach.sum(grain => attention(grain, lure)),
+    chosen.sum(grain => attention(grain, suspects)),
+    beach.sum(grain => attention(grain, suspects)),
   )
   (seen, made) = (measure(beach), measure(mix))
-  lean = lean_of(seen, made, lure)
+  lean = lean_of(seen, made, suspects)
+  proof if suspects is :made_of(mineral) {
+    prove chosen.sum(grain => attention(grain, suspects)) == chosen.sum(light_of)
+    prove beach.sum(grain => attention(grain, suspects)) == beach.sum(light_of)
+    prove chosen.sum(light_of) == beach.filter(grain => grain.mineral == mineral).sum(light_of)
+    prove impression == nearest_percent(chosen.sum(light_of), beach.sum(light_of))
+    prove share == share_in(beach, mineral)
+    prove seen.share(mineral) == share_in(beach, mineral)
+    prove made.share(mineral) == share_in(mix, mineral)
+  }
+
   var outcome = outcome_of(impression - share, lean)
 
   // Big grains make sand look more jumbled, as well as coarser.
-  if lure == :big and outcome == :resisted and is_variety_out(seen, made) {
+  if suspects == :widest_tenth and outcome == :resisted and is_variety_out(seen, made) {
     outcome = if made.spread > seen.spread { :followed } else { :opposed }
   }
 
-  Finding { count: chosen.size, share, impression, lean, outcome }
+  Finding { suspects, count: chosen.size, share, impression, lean, outcome }
 }
 
 pub fn is_variety_out(seen: Texture, made: Texture) -> Bool {
@@ -95,6 +138,21 @@ spec fn is_verdict_on_big(finding: Finding, beach: Texture, mix: Texture) -> Boo
     :followed => has_giants and (is_size_out or is_spread_out) and is_over
     :opposed => has_giants and (is_size_out or is_spread_out) and not is_over
     :resisted => has_giants and not is_size_out and not is_spread_out
+  }
+}
+
+spec fn is_about_coral(beach: [Grain], mix: [Grain]) -> Bool {
+  (beach.any(grain => grain.mineral == :coral) and beach.all(grain => grain.mineral != :shell))
+    or (may_have_fooled(:coral, beach, mix) and not may_have_fooled(:shell, beach, mix))
+}
+
+spec fn is_verdict_on(mineral: Mineral, finding: Finding, beach: [Grain], mix: [Grain]) -> Bool {
+  excess = share_in(mix, mineral) - share_in(beach, mineral)
+  finding.suspects == :made_of(mineral) and match finding.outcome {
+    :absent => not stood_out(mineral, beach)
+    :followed => stood_out(mineral, beach) and excess >= 8
+    :opposed => stood_out(mineral, beach) and excess <= -8
+    :resisted => stood_out(mineral, beach) and excess.abs() < 8
   }
 }
 
@@ -118,8 +176,8 @@ spec fn nearest_percent(part: Int, whole: Int) -> Int {
   if whole > 0 { (200 * part + whole) / (2 * whole) } else { 0 }
 }
 
-fn lean_of(seen: Texture, made: Texture, lure: Lure) -> Int {
-  if lure == :bright { return made.shell - seen.shell }
+fn lean_of(seen: Texture, made: Texture, suspects: Suspects) -> Int {
+  if suspects is :made_of(mineral) { return made.share(mineral) - seen.share(mineral) }
 
   gap = percent((made.width - seen.width).abs(), seen.width)
   if made.width > seen.width { gap } else { -gap }

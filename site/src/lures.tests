@@ -11,9 +11,16 @@ fn beach() -> List<Grain> {
 
 test "one grain in ten can be most of what's seen" {
   // The chip's area is 196 to the specks' 144, and its light 15,288 to their 432.
-  expect standouts(beach(), :big) == [4] and standouts(beach(), :bright) == [4]
-  expect examine(beach(), beach(), :big)
-    == Finding { count: 1, share: 10, impression: 58, lean: 0, outcome: :resisted }
+  expect standouts(beach(), :widest_tenth) == [4] and standouts(beach(), :made_of(:shell)) == [4]
+  expect examine(beach(), beach(), :big) == Finding {
+    suspects: :widest_tenth,
+    count: 1,
+    share: 10,
+    impression: 58,
+    lean: 0,
+    outcome: :resisted,
+  }
+
   expect examine(beach(), beach(), :bright).impression == 97
 }
 
@@ -35,13 +42,25 @@ test "big grains are blamed for a mix that's too jumbled, unless its size is out
   expect examine(beach(), pair_of(460, 60), :big).outcome == :opposed
 }
 
-test "bright grains are blamed only for a mix with too much shell" {
+test "shell chips are blamed only for a mix with too much shell" {
   outcomes = [4, 3, 1, 0].map(chips => {
     mix = grains_of(chips, 500, :shell) + grains_of(20 - chips, 500, :coral)
     examine(beach(), mix, :bright).outcome
   })
 
   expect outcomes == [:followed, :resisted, :resisted, :opposed]
+}
+
+test "coral is judged as shell is" {
+  reef = grains_of(10, 500, :coral) + grains_of(90, 500, :rock)
+  findings = [18, 17, 3, 2].map(corals => {
+    examine(reef, grains_of(corals, 500, :coral) + grains_of(100 - corals, 500, :rock), :bright)
+  })
+
+  expect findings.map(finding => finding.outcome) == [:followed, :resisted, :resisted, :opposed]
+
+  // The coral's light is 360 to the rock's 270.
+  expect findings.all(finding => finding.suspects == :made_of(:coral) and finding.impression == 57)
 }
 
 test "even sand, and sand with no shell or nothing else, has nothing to blame" {

@@ -84,6 +84,6 @@ fn paint_grains(pen: Pen, motion: Motion, sprites: Sprites) {
   for i, pose in poses { sprites.stamp(pen, i, pose) }
 
   pen.global_alpha = 1
-  lure = motion.scene.spotlight else return
-  for i in lures.standouts(motion.scene.pinch.grains, lure) { sprites.stamp(pen, i, poses[i]) }
+  suspects = motion.scene.spotlight else return
+  for i in lures.standouts(motion.scene.pinch.grains, suspects) { sprites.stamp(pen, i, poses[i]) }
 }

@@ -1,7 +1,7 @@
 // What a sample's picture should show, and how far it has got toward showing it.
 import math { pi }
 import ./layout { Pose, hopper, loupe, sieve_height }
-import ./lures { Lure }
+import ./lures { Suspects }
 import ./outline { mix }
 import ./piles { Piles }
 import ./pinch { Pinch }
@@ -24,7 +24,7 @@ pub data Scene {
   // The other sample's levels, to compare with.
   marks: List<F64> = [],
   // All the other grains are dimmed, to pick these out.
-  spotlight: Lure? = none,
+  spotlight: Suspects? = none,
 }
 
 fn Scene.poses(self) -> List<Pose> {
