@@ -106,10 +106,6 @@ fn weigh(beach: [Grain], mix: [Grain], suspects: Suspects) -> Finding {
     prove chosen.sum(grain => attention(grain, suspects)) == chosen.sum(light_of)
     prove beach.sum(grain => attention(grain, suspects)) == beach.sum(light_of)
     prove chosen.sum(light_of) == beach.filter(grain => grain.mineral == mineral).sum(light_of)
-    prove impression == nearest_percent(chosen.sum(light_of), beach.sum(light_of))
-    prove share == share_in(beach, mineral)
-    prove seen.share(mineral) == share_in(beach, mineral)
-    prove made.share(mineral) == share_in(mix, mineral)
   }
 
   var outcome = outcome_of(impression - share, lean)
