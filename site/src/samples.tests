@@ -1,5 +1,6 @@
 import test_tabs { BoundingBox, BrowserTab, css, role, wait }
-import ./helpers { glimpse, open_game }
+import ./helpers { glimpse, open_game, set_dials }
+import ./recipe { Recipe, middling }
 
 with test_tabs
 
@@ -123,6 +124,24 @@ test "the columns, the picked grains and the score are each on the screen when t
   tab.click("Sieve both")
   tab.click("Skip to the score")
   expect is_on_screen(tab.bounding_box(css(".total")), width, height)
+}
+
+fn expect_score_button_beside_sand(tab: BrowserTab, width: Int, height: Int) {
+  button = tab.bounding_box("Score ↓")
+  expect is_on_screen(button, width, height)
+  boxes = tab.bounding_boxes(css(".sample canvas, .tubes li, .tally"))
+  expect boxes.size >= 2 and boxes.filter(box => box.overlaps(button)).is_empty()
+}
+
+test "a phone's Score button is clear of the mix's last column" {
+  tab = open_game()
+  tab.resize(390, 740)
+  glimpse(tab)
+  set_dials(tab, Recipe { ..middling, size: 16, variety: 15 })
+  tab.click("Sieve both")
+  wait(6s)
+  expect is_on_screen(tab.bounding_box(css("#frame-beach")), 390, 740)
+  expect_score_button_beside_sand(tab, 390, 740)
 }
 
 test "with reduced motion, each beach's columns and then the logbook open on the screen" {
