@@ -144,6 +144,27 @@ test "a phone's Score button is clear of the mix's last column" {
   expect_score_button_beside_sand(tab, 390, 740)
 }
 
+test "the Score button stays on the screen and off the sand, however far that's scrolled" {
+  set_time_limit(120s)
+  tab = open_game()
+  tab.set_reduced_motion(true)
+  glimpse(tab)
+  tab.click("Sieve both")
+  tab.click(each("Loupes", "By size", "By roundness", "By ingredient"))
+
+  // A taller phone has wider columns, and 992 is the widest window that has the button.
+  for (width, height) in windows.filter(window => window.0 <= 992) + [(412, 915), (992, 641)] {
+    tab.resize(width, height)
+    tab.scroll_by(css("main"), 0.0, -5000.0)
+    for _ in 0..4 {
+      expect_score_button_beside_sand(tab, width, height)
+      tab.scroll_by("Score ↓", 0.0, tab.bounding_box(css(".samples")).height / 4.0)
+    }
+
+    expect not tab.overflows_horizontally(css("html, .samples"))
+  }
+}
+
 test "with reduced motion, each beach's columns and then the logbook open on the screen" {
   set_time_limit(120s)
   (width, height) = each((375, 667), (844, 390))
