@@ -41,6 +41,8 @@ Stet's pages are experimental, and this one has been tried only in Chromium, and
   window. A phone shows one loupe at a time until they're sieved, and so does a short, wide window.
 - The mix stays on the screen while the dials are turned, and sieving scrolls to the beach's columns.
   In a narrow window the score is below them, and the page goes there only when it's asked to.
+  The "Score ↓" button for that stays on the screen, in a lane beside the sand, and never covers a
+  column, a label or a count.
 - A reload starts a new walk, and an address such as `/?seed=7` always starts at the same beach.
 - Every finished walk counts toward the best, timed or not, and whatever its address. Its total is
   saved as its fifth beach is sieved, and a saved best is believed.

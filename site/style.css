@@ -24,7 +24,7 @@ body {
 
 /* The page is no wider than lets a sieved beach fit the window's height. Whatever sizes a loupe goes
    by svh, which stays the same when a phone's address bar slides away. */
-main { max-width: clamp(68rem, 200svh - 20rem, 100rem); margin: 0 auto; padding: 1rem 1.75rem 2rem; background: none; --border: var(--line) }
+main { max-width: clamp(68rem, 200svh - 20rem, 100rem); margin: 0 auto; padding: 1rem var(--edge) 2rem; background: none; --edge: 1.75rem; --border: var(--line) }
 h1, h2, h3, p, figure { margin: 0 }
 h1 { font-size: 1.75rem; font-weight: 500 }
 h2 { font-family: var(--font-heading); font-size: 1.35rem; font-weight: 500 }
@@ -238,13 +238,27 @@ i.of-rock, .of-rock::before { background: var(--rock) }
   .field-guide, .progress { display: none }
 
   /* The columns can fill the screen, with no other sign that there's a card below them. */
-  .to-score { display: flex; position: sticky; bottom: 0.5rem; width: fit-content; margin: 0.75rem 0 0 auto }
+  .to-score {
+    display: flex;
+    position: sticky;
+    bottom: 0.5rem;
+    width: 2.75rem;
+    min-height: 2.75rem;
+    margin: 0.75rem calc(0.25rem - var(--edge)) 0 auto;
+    padding: 0.25rem;
+    font-size: 0.8rem;
+    line-height: 1.15;
+    white-space: normal;
+  }
+
+  /* The sand scrolls past that button, so it leaves it a lane down the window's edge. */
+  .stage-sieved .samples { --lane: calc(3.25rem - var(--edge)); padding-right: var(--lane) }
 }
 
 /* A phone shows one loupe at a time until they're sieved, so both are seen at the same size. */
 
 @media (max-width: 40rem) {
-  main { padding: 0.6rem 0.9rem 1.5rem }
+  main { padding-block: 0.6rem 1.5rem; --edge: 0.9rem }
   main > header { gap: 0.5rem; margin-bottom: 0.5rem }
   h1 { font-size: 1.1rem; line-height: 1.1 }
   h2 { font-size: 1.15rem }
@@ -252,7 +266,11 @@ i.of-rock, .of-rock::before { background: var(--rock) }
   .trail { gap: 0.25rem }
   .trail li { width: 1.9rem; height: 1.7rem; font-size: 0.75rem }
   .samples, .findings { grid-template-columns: minmax(0, 1fr); gap: 0.75rem }
-  .sample { width: 100%; max-width: max(18rem, 100svh - 31rem); margin-inline: auto }
+  .samples { --widest: max(18rem, 100svh - 31rem) }
+  .sample { width: 100%; max-width: var(--widest); margin-inline: auto }
+
+  /* Any room that's left balances the Score button's lane, to keep the columns centered. */
+  .stage-sieved .samples { padding-left: clamp(0px, 100% - var(--widest) - var(--lane), var(--lane)) }
   .sample figcaption { margin-bottom: 0.25rem }
   .panel { gap: 0.6rem; padding: 0.8rem 1rem }
   .dials { gap: 0.35rem }
@@ -271,8 +289,7 @@ i.of-rock, .of-rock::before { background: var(--rock) }
   :is(.stage-arriving, .stage-looking, .stage-mixing) .bench { grid-template-columns: minmax(0, 1fr) minmax(17.5rem, 0.8fr) }
   .stage-mixing .tray { position: sticky; top: 0.5rem }
   main:not(.stage-sieved) :is(.samples, .dials) { grid-template-columns: minmax(0, 1fr) }
-  .stage-sieved .samples { grid-template-columns: repeat(2, minmax(0, 1fr)) }
-  .to-score { margin-inline: auto }
+  .stage-sieved .samples { grid-template-columns: repeat(2, minmax(0, 1fr)); padding-left: 0 }
   .dials { gap: 0.35rem }
 
   :is(.stage-arriving, .stage-looking) .sample.mix,
