@@ -10,6 +10,10 @@ const windows: List<(Int, Int)> = [
   (1024, 400),
 ]
 
+const dials: List<Text> = [
+  "Grain size", "Variety", "Roundness", "Where coral ends", "Where rock begins",
+]
+
 fn is_on_screen(box: BoundingBox, width: Int, height: Int) -> Bool {
   0.0 <= box.x <= F64(width) - box.width and 0.0 <= box.y <= F64(height) - box.height
 }
@@ -74,7 +78,6 @@ test "the whole mix stays in view while each dial is turned, and covers none of 
   tab = open_game()
   tab.resize(width, height)
   glimpse(tab)
-  dials = ["Grain size", "Variety", "Roundness", "Where coral ends", "Where rock begins"]
   for dial in dials + dials.reversed() {
     tab.press_in(dial, "right")
     (control, mix) = (tab.bounding_box(dial), tab.bounding_box(css("#picture-mix")))
@@ -83,6 +86,29 @@ test "the whole mix stays in view while each dial is turned, and covers none of 
   }
 
   expect not tab.overflows_horizontally(css("html, .panel"))
+}
+
+// Tabs down past the dials and back up. Returns how many times one of them had the focus.
+fn expect_mix_while_tabbing(tab: BrowserTab, width: Int, height: Int) -> Int {
+  var stops = 0
+  for key in List.filled(6, "tab") + List.filled(6, "shift+tab") {
+    tab.press(key)
+    if tab.count(css(".dials :focus")) == 0 { continue }
+    control = tab.bounding_box(css(".dials :focus"))
+    expect is_on_screen(control, width, height)
+    expect not control.overlaps(tab.bounding_box(css(".tray")))
+    expect is_on_screen(tab.bounding_box(css("#picture-mix")), width, height)
+    stops += 1
+  }
+
+  stops
+}
+
+test "a short window keeps the whole mix in view as the focus goes down the dials and back" {
+  tab = open_game()
+  tab.resize(844, 340)
+  glimpse(tab)
+  expect expect_mix_while_tabbing(tab, 844, 340) == 9 and tab.is_focused("Grain size")
 }
 
 test "a phone stays on the columns when the last grain has landed" {
