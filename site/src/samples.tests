@@ -111,6 +111,36 @@ test "a short window keeps the whole mix in view as the focus goes down the dial
   expect expect_mix_while_tabbing(tab, 844, 340) == 9 and tab.is_focused("Grain size")
 }
 
+// With the page scrolled to either end, a press can put the focus on any dial that shows.
+fn expect_mix_at_both_ends(tab: BrowserTab, width: Int, height: Int) {
+  for distance in [5000.0, -5000.0] {
+    tab.scroll_by(css("#picture-mix"), 0.0, distance)
+    expect is_on_screen(tab.bounding_box(css("#picture-mix")), width, height)
+  }
+}
+
+test "wherever a dial can have the focus, before a look or after, the whole mix is in view" {
+  set_time_limit(120s)
+  all = windows + [(320, 700), (568, 340), (844, 340), (1366, 625), (1024, 641)]
+  (width, height) = all[each(0..all.size)]
+  tab = open_game()
+  tab.set_reduced_motion(true)
+  tab.resize(width, height)
+
+  // Before the first look, a window that shows one loupe at a time is showing the beach's.
+  has_both_loupes = width > 640 and height > 640
+  expect (expect_mix_while_tabbing(tab, width, height) > 0) == has_both_loupes
+  if has_both_loupes { expect_mix_at_both_ends(tab, width, height) }
+
+  for button in ["Let the wave draw back", "One more look"] {
+    tab.click(button)
+    tab.click("Seen enough")
+    expect is_on_screen(tab.bounding_box(css("#picture-mix")), width, height)
+    expect expect_mix_while_tabbing(tab, width, height) >= 9
+    expect_mix_at_both_ends(tab, width, height)
+  }
+}
+
 test "a phone stays on the columns when the last grain has landed" {
   tab = open_game()
   tab.resize(390, 844)
