@@ -39,10 +39,11 @@ Stet's pages are experimental, and this one has been tried only in Chromium, and
 - There's one more look, of four seconds, at each beach, and a switch turns the timer off.
 - A look scrolls the whole loupe and its timer into view, and the loupe is never taller than the
   window. A phone shows one loupe at a time until they're sieved, and so does a short, wide window.
-- The mix stays on the screen while the dials are turned, and sieving scrolls to the beach's columns.
-  In a narrow window the score is below them, and the page goes there only when it's asked to.
-  The "Score ↓" button for that stays on the screen, in a lane beside the sand, and never covers a
-  column, a label or a count.
+- The whole mix is on the screen whichever dial has the focus, and however it got there. So a window
+  that shows one loupe at a time has no dials until the first look.
+- Sieving scrolls to the beach's columns. In a narrow window the score is below them, and the page
+  goes there only when it's asked to. The "Score ↓" button for that stays on the screen, in a lane
+  beside the sand, and never covers a column, a label or a count.
 - A reload starts a new walk, and an address such as `/?seed=7` always starts at the same beach.
 - Every finished walk counts toward the best, timed or not, and whatever its address. Its total is
   saved as its fifth beach is sieved, and a saved best is believed.
@@ -70,7 +71,8 @@ grains that are drawn, and never from the dials.
   tests check that an outline stays inside its circle, and is rounder at each notch.
 - Only tested: that the whole pinch is on the screen during both looks, at the size that the mix is
   shown. That's tried in nine windows, from 568 by 320 up, as a phone is turned, and as its address
-  bar slides away. Other tests try nine windows for the mix, the columns and the score.
+  bar slides away. Other tests try nine windows for the columns and the score, ten for the Score
+  button's lane, and fourteen for the mix, as the dials are tabbed through and the page is scrolled.
 - Only tested: that every picture comes back after the browser has wiped its canvases, as it does
   when its graphics process restarts.
 

@@ -286,13 +286,30 @@ i.of-rock, .of-rock::before { background: var(--rock) }
 /* A phone on its side also shows one loupe at a time, which stays in view beside the dials. */
 
 @media (orientation: landscape) and (min-width: 34rem) and (max-height: 40rem) {
-  :is(.stage-arriving, .stage-looking, .stage-mixing) .bench { grid-template-columns: minmax(0, 1fr) minmax(17.5rem, 0.8fr) }
+  /* There's no room for the header over the loupe, so it goes over the panel. */
+  :is(.stage-arriving, .stage-looking, .stage-mixing) {
+    display: grid;
+    grid-template: auto 1fr / minmax(0, 1fr) minmax(17.5rem, 0.8fr);
+    align-items: start;
+    column-gap: 1rem;
+
+    > header { flex-wrap: wrap; margin-bottom: 0.5rem }
+    .progress { margin-inline-end: 0 }
+    .bench { display: contents }
+    .tray { grid-area: 1 / 1 / span 2 }
+  }
+
   .stage-mixing .tray { position: sticky; top: 0.5rem }
+
+  /* The browser doesn't scroll to a dial if any of it shows, so a dial's height at each edge doesn't count. */
+  html:has(.stage-mixing) { scroll-padding-block: 28px }
+
   main:not(.stage-sieved) :is(.samples, .dials) { grid-template-columns: minmax(0, 1fr) }
   .stage-sieved .samples { grid-template-columns: repeat(2, minmax(0, 1fr)); padding-left: 0 }
   .dials { gap: 0.35rem }
 
   :is(.stage-arriving, .stage-looking) .sample.mix,
+  .stage-arriving .dials,
   .stage-mixing :is(.sample.beach, .prompt p),
   .field-guide, hgroup p { display: none }
 }
@@ -304,7 +321,15 @@ i.of-rock, .of-rock::before { background: var(--rock) }
   .stage-mixing .tray { position: sticky; top: 0; z-index: 1; backdrop-filter: blur(2rem) }
 
   /* A control that's given the focus is brought to the foot of the window, clear of the mix. */
-  html:has(.stage-mixing) { scroll-padding-top: calc(100svh - 3rem) }
+  html:has(.stage-mixing) { scroll-padding-block: calc(100svh - 30px) 28px }
+}
+
+/* A tablet shows the mix and its dials before the first look, too. */
+
+@media (40rem < width <= 62rem) and (height > 40rem) {
+  .stage-arriving .bench { display: flex; flex-direction: column; align-items: stretch }
+  .stage-arriving .tray { position: sticky; top: 0; z-index: 1; backdrop-filter: blur(2rem) }
+  html:has(.stage-arriving) { scroll-padding-block: calc(100svh - 30px) 28px }
 }
 
 @media (prefers-reduced-motion: reduce) {
