@@ -24,6 +24,7 @@ Stet's pages are experimental, and this one has been tried only in Chromium, and
 - **The score** is the average of the four properties' points. Each falls evenly from 100 to nothing,
   which is about nine notches out. Every grain counts once, whatever its size. It goes by the visible
   grains even where that costs the right blend a few points, as it can if the size or variety is wrong.
+- The card names each ingredient's share. Each is rounded by itself, so they needn't add up to 100.
 - **A pinch is a fair sample.** A recipe fixes its grains' widths and roundnesses, and how many are
   of each ingredient. Chance decides which is which, and each one's outline, tint and place.
 - **The note on big grains** is about the beach's widest tenth. They stood out if their share of the

@@ -88,12 +88,13 @@ button:not(.primary, .plain, [role="tab"]):enabled:hover { background: #1f5361 }
 .marks li { margin: 0; padding: 0.65rem 0; border-top: 1px solid var(--line) }
 .marks h3 { display: flex; justify-content: space-between; margin-bottom: 0.2rem; font-size: 0.95rem }
 .points { color: var(--brass) }
-.reading { display: grid; grid-template-columns: 2.6rem 1fr 4.9rem; align-items: center; gap: 0.5rem; color: var(--faint); font-size: 0.8rem; line-height: 1.6 }
+.reading { display: grid; grid-template-columns: 2.6rem 1fr 4.9rem; align-items: center; gap: 0 0.5rem; color: var(--faint); font-size: 0.8rem; line-height: 1.6 }
 .measure { color: var(--ink); font-variant-numeric: tabular-nums; text-align: end; white-space: nowrap }
+.mark-ingredients .measure { grid-column: 2 / -1; margin-block: -0.2rem 0.3rem; text-align: start; white-space: normal }
 .gauge { position: relative; height: 2px; margin-inline: 5px; background: var(--line) }
 .gauge i { position: absolute; top: -4px; width: 10px; height: 10px; margin-left: -5px; border-radius: 50%; background: #6fdccf }
 .reading + .reading .gauge i { background: var(--brass) }
-.blend-bar { display: flex; height: 9px; overflow: hidden; border-radius: 3px }
+.blend-bar { grid-column: 2 / -1; display: flex; height: 9px; overflow: hidden; border-radius: 3px }
 
 /* The samples */
 

@@ -44,6 +44,7 @@ test "a mix of the right size and far too much variety is told that big grains m
   ]
 
   expect tab.texts(css(".total")) == ["47"]
+  expect tab.texts(css(".mark-ingredients .measure"))[0] == "coral 20%, shell 44%, rock 35%"
 }
 
 test "variety decides from four points out, either way, and only then is it mentioned" {

@@ -116,6 +116,7 @@ fn describe(texture: Texture, property: Property) -> Text {
     :size => "{(F64(rounded(texture.width, 10)) / 100.0).to_fixed(2)} mm"
     :variety => "±{texture.spread}%"
     :roundness => "{texture.roundness}% worn"
-    :ingredients => "{texture.coral}·{texture.shell}·{texture.rock}%"
+    :ingredients =>
+      Mineral.all.map(mineral => "{mineral.name} {texture.share(mineral)}%").join(", ")
   }
 }

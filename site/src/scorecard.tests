@@ -12,8 +12,16 @@ fn beach_notch(tab: BrowserTab, property: Property) -> Int {
 test "the card shows both samples' measures, and the points that their gaps earn" {
   tab = open_game()
   mix_and_sieve(tab, Recipe { ..middling, roundness: 5 })
-  expect tab.texts(css(".measure"))
-    == ["0.99 mm", "0.74 mm", "±12%", "±26%", "22% worn", "30% worn", "20·44·35%", "35·30·35%"]
+  expect tab.texts(css(".measure")) == [
+    "0.99 mm",
+    "0.74 mm",
+    "±12%",
+    "±26%",
+    "22% worn",
+    "30% worn",
+    "coral 20%, shell 44%, rock 35%",
+    "coral 35%, shell 30%, rock 35%",
+  ]
 
   // The gaps are 33 of 50, 14 of 18, 8 of 36 and 15 of 45.
   expect tab.texts(css(".points")) == ["34", "23", "78", "67"]
@@ -33,9 +41,9 @@ test "the beach's own dials score 100" {
 test "both ends of every dial can be reached" {
   set_time_limit(120s)
   (notch, blend, shares) = each(
-    (0, Blend { coral: 0, shell: 0 }, "0·0·100%"),
-    (20, Blend { coral: 20, shell: 0 }, "100·0·0%"),
-    (20, Blend { coral: 0, shell: 20 }, "0·100·0%"),
+    (0, Blend { coral: 0, shell: 0 }, "coral 0%, shell 0%, rock 100%"),
+    (20, Blend { coral: 20, shell: 0 }, "coral 100%, shell 0%, rock 0%"),
+    (20, Blend { coral: 0, shell: 20 }, "coral 0%, shell 100%, rock 0%"),
   )
   tab = open_game()
   mix_and_sieve(tab, Recipe { size: notch, variety: notch, roundness: notch, blend })
