@@ -107,8 +107,9 @@ walk, including any that's added later.
 - Only tested: the counting of notches between two recipes, which that proof takes as given, and that
   the leap is also the largest change when the two beaches' grains are measured.
 
-**The notes give no all-clear after a bad miss.** They go by each grain's circle and a rough brightness
-for each ingredient, so they can say that a mix leans toward a lure, but not why.
+**The notes say whether big or bright grains may have misled the player.** They go by each grain's
+circle and a rough brightness for each ingredient, so they can say that a mix leans toward a lure, but
+not why.
 - Proved: the verdict is never "saw past the big grains" when the variety is 4 or more points out.
 - Proved: if shell or coral stood out, and the mix has 8 or more points too much of it, the verdict on
   bright grains is "may have fooled you".
