@@ -7,13 +7,23 @@ dial pours new grains, so there's nothing to copy but the feel of the whole.
 
 Both pinches then run through sieves into columns, by size, roundness or ingredient. The columns can
 be piled by bulk, as the eye weighs them, or by count, as the score does, and two notes say whether
-big or bright grains may have misled you. Five beaches make a walk.
+big or bright grains may have misled you. Five beaches make a walk, and you can practice at any of
+them once it's sieved, with its pinch beside yours.
 
     stet run --watch       # serves it at http://127.0.0.1:8080
     stet test --scripts    # the page tests need Chromium, and the scripts Python too
     stet prove
 
 Stet's pages are experimental, and this one has been tried only in Chromium, and not on a real phone.
+
+## A question for the owner
+
+**Is it right that a hint passes over an ingredient whose dial is already the beach's?** A tie between
+ingredients goes to coral, then shell, and a notch turned as a hint says must bring the dial nearer.
+With the coarsest sand, which has few grains, those two can clash. Take a beach of size 19, variety
+17, coral 40% and shell 10%, and a try of size 20, variety 17, coral 45% and shell 10%. Rounding leaves
+shell and rock both 3 points short, and "more shell and less coral" would get no nearer. The rule that
+must hold wins, so the hint is "Try more rock and less coral". No hint changes unless it would mislead.
 
 ## Rules that the brief doesn't give
 
@@ -48,6 +58,28 @@ Stet's pages are experimental, and this one has been tried only in Chromium, and
 - A reload starts a new walk, and an address such as `/?seed=7` always starts at the same beach.
 - Every finished walk counts toward the best, timed or not, and whatever its address. Its total is
   saved as its fifth beach is sieved, and a saved best is believed.
+- A dial's focus ring is drawn whole.
+
+### Practice
+
+- The score card and each row of the logbook have a "Practice" button. "Back" is beside the heading
+  throughout, and is the only way out. It returns to that card or row, with the samples as they were.
+- **Practice never changes the walk:** its scores, pictures, averages, best and forecast, or any grain
+  of a beach that's still to come.
+- It always opens with the two pinches that were scored, and the dials where they were sieved. There's
+  no wave or timer. While mixing there are no points or hints, so the stepping stones are put away.
+- Whichever dial has the focus, it and both whole pinches are on the screen, at one size.
+- "Check this try" sieves and scores **the two pinches on show**, as the walk does, and starts from the
+  size columns, piled by bulk. "Adjust" goes back to that try's grains and dials.
+- A try's card has its score and verdict, the last six tries since practice was opened, and each
+  property's points with their change from the mix that counted. It has no forecast, notches or measures.
+- **A try that's short of 100 gets one hint,** about the property that it matched worst. Its direction
+  goes by the visible grains. For ingredients it names the one that's furthest short and the one that's
+  furthest over, in whole percentages, and a tie goes to coral, then shell (but see the question above).
+- **One notch turned as a hint says always brings that dial nearer to the beach's.**
+- Once a try beats the score that counted, that beach's card and row say "Practiced to" the best try
+  there. A try counts from when it's checked, even if its card isn't waited for. The figure never goes
+  down, and lasts until a new walk or a reload.
 
 ## The rules, and how they're kept
 
