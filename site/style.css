@@ -172,7 +172,9 @@ button:not(.primary, .plain, [role="tab"]):enabled:hover { background: #1f5361 }
 .ends { display: flex; justify-content: space-between; color: var(--faint); font-size: 0.8rem }
 
 .dial { --thumb-width: 20px }
-.dial input { height: 28px; margin: 0; appearance: none; background: none; cursor: pointer }
+
+/* The thumb fills the slider, so its focus ring has to be let out. */
+.dial input { height: 28px; margin: 0; overflow: visible; appearance: none; background: none; cursor: pointer }
 .dial input::-webkit-slider-runnable-track { height: 28px; background: none }
 .dial input::-moz-range-track, .dial input::-moz-range-progress { background: none }
 .dial input::-webkit-slider-thumb {

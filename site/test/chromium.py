@@ -60,6 +60,12 @@ class Tab:
             .find(control => control.textContent.trim() == {json.dumps(label)}).click()""")
         self.wait_for_frames()
 
+    def press(self, key):
+        code = {"Tab": 9, "End": 35, "Home": 36}[key]
+        for kind in ["keyDown", "keyUp"]:
+            self.call("Input.dispatchKeyEvent", type=kind, key=key, windowsVirtualKeyCode=code)
+        self.wait_for_frames()
+
     def resize(self, width, height):
         self.call(
             "Emulation.setDeviceMetricsOverride",
