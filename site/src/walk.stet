@@ -14,7 +14,15 @@ const looks_per_beach = 2
 pub type Stage = arriving | looking | mixing | sieved | home
 
 // A visit keeps the two pinches and not their score, so the score can only come from their grains.
-pub data Visit { name: Text, sample: Pinch, mix: Pinch }
+// Their recipes are kept for practice.
+pub type Visit {
+  pub readonly name: Text,
+  pub readonly beach: Recipe,
+  pub readonly sample: Pinch,
+  pub readonly dials: Recipe,
+  pub readonly mix: Pinch,
+}
+  claim is_scoop_of(@sample.grains, @beach) and is_scoop_of(@mix.grains, @dials)
 
 pub fn Visit.score(self) -> Score {
   claim is_score_of(result, measure(@sample.grains), measure(@mix.grains))
@@ -54,7 +62,12 @@ pub type Walk {
     if old @stage == :home and @stage != :home {
       @visits.is_empty()
     } else if old @stage == :mixing and @stage == :sieved {
-      identical(@visits, old @visits + [Visit { name: @beach_name(), sample: @sample, mix: @mix }])
+      identical(
+        @visits,
+        old @visits + [
+          Visit { name: @beach_name(), beach: @beach, sample: @sample, dials: @dials, mix: @mix },
+        ],
+      )
     } else {
       identical(@visits, old @visits)
     }
@@ -151,13 +164,16 @@ pub fn Walk.sieve(edit self) {
   claim identical(@sample, old @sample) and identical(@mix, old @mix)
   claim if old @stage == :mixing {
     @stage == :sieved
-      and @visits == old @visits + [Visit { name: @beach_name(), sample: @sample, mix: @mix }]
+      and @visits
+        == old @visits + [
+          Visit { name: @beach_name(), beach: @beach, sample: @sample, dials: @dials, mix: @mix },
+        ]
   } else {
     identical(self, old self)
   }
 
   if @stage != :mixing { return }
-  visit = Visit { name: @beach_name(), sample: @sample, mix: @mix }
+  visit = Visit { name: @beach_name(), beach: @beach, sample: @sample, dials: @dials, mix: @mix }
   @visits.push(visit)
   @stage = :sieved
 }
