@@ -2,6 +2,9 @@ import ./field_guide { FieldGuide }
 import ./findings { Findings }
 import ./game
 import ./logbook { Logbook, Summary }
+import ./practice { Practice }
+import ./practice_bench { PracticeBench, PracticeHeader }
+import ./practicing
 import ./samples { Samples }
 import ./scorecard { Scorecard }
 import ./sorting { Sifting, Sorting }
@@ -10,36 +13,56 @@ import ./wipes
 import ./workbench { Workbench }
 
 view Page() {
-  <main class="dark stage-{game.walk.stage.name}" on.mount={wipes.listen()}>
-    <header>
-      <hgroup>
-        <h1>"Match the Beach Sand"</h1>
-        <p>"Coral chewed by parrotfish, chips of shell and dark rock. No two grains are alike."</p>
-      </hgroup>
-      <Trail/>
-    </header>
-    <div class="bench">
-      if game.walk.stage == :home { <Logbook/> } else { <Tray/> }
-      match game.walk.stage {
-        :arriving | :looking | :mixing => <Workbench/>
-        :sieved if game.sieve.running => <Sifting/>
-        :sieved => <Scorecard/>
-        :home => <Summary/>
-      }
-    </div>
+  <main
+    class="dark stage-{game.stage.name}"
+    class.practice={practicing.current is not none}
+    on.mount={wipes.listen()}
+  >
+    if practicing.current is some(practice) {
+      <PracticeScreen practice={practice}/>
+    } else {
+      <WalkScreen/>
+    }
   </main>
+}
+
+view WalkScreen() {
+  <header>
+    <hgroup>
+      <h1>"Match the Beach Sand"</h1>
+      <p>"Coral chewed by parrotfish, chips of shell and dark rock. No two grains are alike."</p>
+    </hgroup>
+    <Trail/>
+  </header>
+  <div class="bench">
+    if game.walk.stage == :home { <Logbook/> } else { <Tray/> }
+    match game.walk.stage {
+      :arriving | :looking | :mixing => <Workbench/>
+      :sieved if game.sieve.running => <Sifting/>
+      :sieved => <Scorecard/>
+      :home => <Summary/>
+    }
+  </div>
+}
+
+view PracticeScreen(practice: Practice) {
+  <PracticeHeader beach={practice.visit.name}/>
+  <div class="bench">
+    <Tray/>
+    <PracticeBench dials={practice.dials}/>
+  </div>
 }
 
 view Tray() {
   <div class="tray">
     <Samples/>
-    if game.walk.stage == :sieved {
+    if game.stage == :sieved {
       <Sorting/>
       if not game.sieve.running {
         <Findings/>
         <button class="primary to-score" on.click={game.scroll_to_score()}>"Score ↓"</button>
       }
-    } else {
+    } else if practicing.current is none {
       <FieldGuide/>
     }
   </div>

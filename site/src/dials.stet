@@ -2,32 +2,30 @@ import widgets/range_slider { Range }
 import ./game
 import ./recipe { Blend, Mineral, Notch, Property, Recipe, top_notch }
 
-pub view Dials() {
-  live dials = game.walk.dials
-
-  <fieldset class="dials" aria-label="Dials" disabled={not game.walk.can_mix()}>
+pub view Dials(dials: Recipe, on.turn: Recipe) {
+  <fieldset class="dials" aria-label="Dials" disabled={game.stage == :looking}>
     <Dial
       property={:size}
-      notch={@dials.size}
+      notch={dials.size}
       low="Fine"
       high="Coarse"
-      on.turn={game.set_dials(Recipe { ..@dials, size: value })}
+      on.turn={on.turn(Recipe { ..dials, size: value })}
     />
     <Dial
       property={:variety}
-      notch={@dials.variety}
+      notch={dials.variety}
       low="All one size"
       high="Jumbled"
-      on.turn={game.set_dials(Recipe { ..@dials, variety: value })}
+      on.turn={on.turn(Recipe { ..dials, variety: value })}
     />
     <Dial
       property={:roundness}
-      notch={@dials.roundness}
+      notch={dials.roundness}
       low="Jagged"
       high="Smooth"
-      on.turn={game.set_dials(Recipe { ..@dials, roundness: value })}
+      on.turn={on.turn(Recipe { ..dials, roundness: value })}
     />
-    <BlendDial blend={@dials.blend} on.turn={game.set_dials(Recipe { ..@dials, blend: value })}/>
+    <BlendDial blend={dials.blend} on.turn={on.turn(Recipe { ..dials, blend: value })}/>
   </fieldset>
 }
 
@@ -39,7 +37,7 @@ view Dial(property: Property, notch: Notch, low: Str, high: Str, on.turn: Notch)
       type="range"
       min="0"
       max={top_notch}
-      autofocus={property == :size and game.walk.stage == :mixing}
+      autofocus={property == :size and game.stage == :mixing}
       value={notch}
       on.input={on.turn(value)}
     />

@@ -3,10 +3,11 @@ import router
 import storage
 import ./lures { Suspects }
 import ./piles { Weighing, pile_both }
+import ./practicing
 import ./recipe { Recipe }
 import ./scene { Scene, sift_seconds }
 import ./sieve { Sieve }
-import ./walk { Walk, beach_count }
+import ./walk { Stage, Walk, beach_count }
 
 pub type Side = beach | mix
 
@@ -30,10 +31,23 @@ pub var tray = Tray.loupes
 pub var weighing = Weighing.bulk
 pub var spotlight: Suspects? = none
 
+// Those three as the walk had them, while practice has the tray.
+var put_aside = (@tray, @weighing, @spotlight)
+
+// What's on show, which is practice if that's open, and otherwise the walk.
+pub live beach_name = practicing.current?.visit.name else @walk.beach_name()
+pub live sample = practicing.current?.visit.sample else @walk.sample
+pub live mix = practicing.current?.mix else @walk.mix
+
+pub live stage: Stage = match practicing.current {
+  some(practice) => if practice.is_checked { :sieved } else { :mixing }
+  none => @walk.stage
+}
+
 live best = storage.slot("best-walk", 0)
 pub live best_total = max(@best.value, @walk.total())
 
-live piled = @tray.sieve.map(sieve => pile_both(@walk.sample, @walk.mix, sieve, @weighing))
+live piled = @tray.sieve.map(sieve => pile_both(@sample, @mix, sieve, @weighing))
 
 pub live look_seconds = if @walk.looks_left > 0 { first_look_seconds } else { second_look_seconds }
 
@@ -91,10 +105,25 @@ pub fn scroll_to_score() {
   Window.scroll_into_view("verdict")
 }
 
-pub fn move_on() {
+fn clear_tray() {
   show(:loupes)
   @weighing = :bulk
   @spotlight = none
+}
+
+pub fn put_tray_aside() {
+  @put_aside = (@tray, @weighing, @spotlight)
+  clear_tray()
+}
+
+pub fn bring_tray_back() {
+  show(@put_aside.0)
+  @weighing = @put_aside.1
+  @spotlight = @put_aside.2
+}
+
+pub fn move_on() {
+  clear_tray()
   @walk.move_on()
 }
 
@@ -114,16 +143,16 @@ task time_look {
 
 pub fn prefers_stillness() -> Bool { Window.matches_media("(prefers-reduced-motion: reduce)") }
 
-// Until they're sieved, the wave is always over one sample or the other.
+// Until they're sieved, the wave is always over one sample or the other. Practice comes after that.
 live beach_scene = Scene {
-  pinch: @walk.sample,
+  pinch: @sample,
   is_covered: @walk.can_mix(),
   piles: @piled.map(both => both.0),
   spotlight: @spotlight,
 }
 
 live mix_scene = Scene {
-  pinch: @walk.mix,
+  pinch: @mix,
   is_covered: @walk.stage == :looking,
   piles: @piled.map(both => both.1),
   marks: @piled.map(both => both.0.levels) else [],

@@ -47,6 +47,13 @@ pub fn follow_dials(edit walk: Walk, recipe: Recipe) {
   walk.set_dials(recipe)
 }
 
+// Sieves a beach with no dial moved.
+pub fn sieve_untouched(tab: BrowserTab) {
+  glimpse(tab)
+  tab.click("Sieve both")
+  tab.click("Skip to the score")
+}
+
 pub fn mix_and_sieve(tab: BrowserTab, recipe: Recipe) {
   glimpse(tab)
   set_dials(tab, recipe)

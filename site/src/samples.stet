@@ -6,7 +6,7 @@ import ./sieve { Sieve, sift }
 
 pub view Samples() {
   <div class="samples">
-    <Sample side={:beach} title={game.walk.beach_name()}>
+    <Sample side={:beach} title={game.beach_name}>
       if game.walk.stage == :arriving {
         <button class="primary afloat" autofocus on.click={game.look()}>
           "Let the wave draw back"

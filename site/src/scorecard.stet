@@ -2,6 +2,7 @@
 import browser
 import ./game
 import ./grain { rounded }
+import ./practice_bench { PracticeButton }
 import ./recipe { Blend, Mineral, Notch, Property, Recipe, top_notch }
 import ./score { Points }
 import ./texture { Texture, measure }
@@ -37,6 +38,7 @@ pub view Scorecard() {
     </ul>
     if not @is_last { <Forecast/> }
     <div class="actions">
+      if game.walk.visits.last() is some(visit) { <PracticeButton visit={visit}/> }
       <button class="primary" on.click={game.move_on()}>
         if @is_last { "Open the logbook" } else { "Next beach" }
       </button>

@@ -1,0 +1,39 @@
+// The state of practice, and what its controls do. It's kept out of game.stet because a var can
+// only be changed by its own file, and the walk is there.
+import browser
+import ./game
+import ./practice { Practice }
+import ./recipe { Recipe }
+import ./walk { Visit }
+
+// This is none while the walk is on show.
+pub var current: Practice? = none
+var openings = 0
+
+// The beach whose Practice button is about to be given back the focus.
+var just_left: Text? = none
+
+pub fn open(visit: Visit) {
+  game.put_tray_aside()
+  @current = Practice(visit, @openings)
+  @openings += 1
+}
+
+pub fn set_dials(dials: Recipe) {
+  if edit @current is some(practice) { practice.set_dials(dials) }
+}
+
+pub fn go_back() {
+  practice = @current.take() else return
+  @just_left = practice.visit.name
+  game.bring_tray_back()
+}
+
+// A card and the logbook each scroll as they appear, and fade parts in. That's for a first sight.
+pub fn resume_if_left(beach: Str, button: HTMLElement) {
+  if @just_left != beach { return }
+  @just_left = none
+  await next_draw()
+  button.focus()
+  for animation in document.get_animations() { animation.finish() }
+}
