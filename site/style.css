@@ -96,6 +96,13 @@ button:not(.primary, .plain, [role="tab"]):enabled:hover { background: #1f5361 }
 .reading + .reading .gauge i { background: var(--brass) }
 .blend-bar { grid-column: 2 / -1; display: flex; height: 9px; overflow: hidden; border-radius: 3px }
 
+/* A try's card */
+
+.run { font-size: 0.9rem; font-variant-numeric: tabular-nums }
+.change { margin-inline-start: auto; color: var(--faint); font-weight: 400 }
+.change + .points { width: 2.75rem; text-align: end }
+.advice { color: var(--brass); font: 500 1.15rem / 1.25 var(--font-heading) }
+
 /* The samples */
 
 .sample figcaption { margin-bottom: 0.6rem; color: var(--ink); text-align: center }

@@ -8,6 +8,7 @@ import ./practicing
 import ./samples { Samples }
 import ./scorecard { Scorecard }
 import ./sorting { Sifting, Sorting }
+import ./try_card { TryCard }
 import ./walk { beach_count }
 import ./wipes
 import ./workbench { Workbench }
@@ -38,7 +39,7 @@ view WalkScreen() {
     if game.walk.stage == :home { <Logbook/> } else { <Tray/> }
     match game.walk.stage {
       :arriving | :looking | :mixing => <Workbench/>
-      :sieved if game.sieve.running => <Sifting/>
+      :sieved if game.sift.running => <Sifting/>
       :sieved => <Scorecard/>
       :home => <Summary/>
     }
@@ -49,7 +50,13 @@ view PracticeScreen(practice: Practice) {
   <PracticeHeader beach={practice.visit.name}/>
   <div class="bench">
     <Tray/>
-    <PracticeBench dials={practice.dials}/>
+    if not practice.is_checked {
+      <PracticeBench dials={practice.dials}/>
+    } else if game.sift.running {
+      <Sifting/>
+    } else {
+      <TryCard practice={practice}/>
+    }
   </div>
 }
 
@@ -58,7 +65,7 @@ view Tray() {
     <Samples/>
     if game.stage == :sieved {
       <Sorting/>
-      if not game.sieve.running {
+      if not game.sift.running {
         <Findings/>
         <button class="primary to-score" on.click={game.scroll_to_score()}>"Score ↓"</button>
       }
@@ -75,8 +82,7 @@ view Trail() {
     for number in 1..=beach_count {
       is_here = number == game.walk.beach_number()
       <li class.here={is_here}>
-        if game.walk.visits.get(number - 1) is some(visit)
-            and not (is_here and game.sieve.running) {
+        if game.walk.visits.get(number - 1) is some(visit) and not (is_here and game.sift.running) {
           <strong>"{visit.score().total()}"</strong>
         }
       </li>

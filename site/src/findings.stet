@@ -44,8 +44,8 @@ fn note(finding: Finding, seen: Texture, made: Texture) -> Text {
 }
 
 pub view Findings() {
-  live beach = game.walk.sample.grains
-  live mix = game.walk.mix.grains
+  live beach = game.sample.grains
+  live mix = game.mix.grains
 
   <div class="findings">
     for lure in Lure.all {

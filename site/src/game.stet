@@ -62,16 +62,20 @@ pub fn look() {
 
 pub fn look_away() { @walk.look_away() }
 
-// Both samples are seen together for a moment, and then they're poured through the sieves.
-pub action sieve() {
-  skip if running
-
+pub fn sieve() {
   if @walk.stage != :mixing { return }
   @walk.sieve()
   if @walk.visits.size == beach_count {
     total = @walk.total()
     @best.change(best => best = max(best, total))
   }
+
+  sift()
+}
+
+// Both samples are seen together for a moment, and then they're poured through the sieves.
+pub action sift() {
+  restart if running
 
   if not prefers_stillness() { await sleep(1.4s) }
   @tray = :sizes
@@ -81,7 +85,7 @@ pub action sieve() {
 }
 
 pub fn show(tray: Tray) {
-  sieve.stop()
+  sift.stop()
   @tray = tray
 }
 
@@ -105,7 +109,7 @@ pub fn scroll_to_score() {
   Window.scroll_into_view("verdict")
 }
 
-fn clear_tray() {
+pub fn clear_tray() {
   show(:loupes)
   @weighing = :bulk
   @spotlight = none

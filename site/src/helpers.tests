@@ -61,6 +61,11 @@ pub fn mix_and_sieve(tab: BrowserTab, recipe: Recipe) {
   tab.click("Skip to the score")
 }
 
+pub fn check_try(tab: BrowserTab) {
+  tab.click("Check this try")
+  tab.click("Skip to the score")
+}
+
 // Water and the loupe's floor are blue-green, and coral and shell are the only things that aren't.
 pub fn is_warm(color: TestColor) -> Bool { color.a == 255 and color.r > color.b + 25 }
 

@@ -31,5 +31,8 @@ pub view PracticeBench(dials: Recipe) {
 
   <section class="panel" aria-label="Workbench">
     <Dials dials={dials} on.turn={practicing.set_dials(value)}/>
+    <div class="actions">
+      <button class="primary" on.click={practicing.check()}>"Check this try"</button>
+    </div>
   </section>
 }

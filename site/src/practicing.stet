@@ -23,6 +23,18 @@ pub fn set_dials(dials: Recipe) {
   if edit @current is some(practice) { practice.set_dials(dials) }
 }
 
+pub fn check() {
+  if edit @current is some(practice) {
+    practice.check()
+    game.sift()
+  }
+}
+
+pub fn adjust() {
+  if edit @current is some(practice) { practice.adjust() }
+  game.clear_tray()
+}
+
 pub fn go_back() {
   practice = @current.take() else return
   @just_left = practice.visit.name

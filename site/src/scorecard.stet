@@ -20,19 +20,7 @@ pub view Scorecard() {
   live score = game.walk.score()
   live is_last = game.walk.beach_number() == beach_count
 
-  <section
-    id="score"
-    class="panel scorecard"
-    aria-label="Score"
-    tabindex="-1"
-    on.mount={offer_focus(element)}
-  >
-    <div id="verdict" class="verdict">
-      <strong class="total">"{@score.total()}"</strong>
-      <div>
-        <h2>{verdict(@score.total())}</h2><p>"out of 100, with every grain counted once"</p>
-      </div>
-    </div>
+  <Card total={@score.total()}>
     <ul class="marks">
       for property in Property.all { <Mark property={property} points={@score.of(property)}/> }
     </ul>
@@ -43,6 +31,25 @@ pub view Scorecard() {
         if @is_last { "Open the logbook" } else { "Next beach" }
       </button>
     </div>
+  </Card>
+}
+
+// What a beach's card and a try's have in common.
+pub view Card(total: Points, children: view()) {
+  <section
+    id="score"
+    class="panel scorecard"
+    aria-label="Score"
+    tabindex="-1"
+    on.mount={offer_focus(element)}
+  >
+    <div id="verdict" class="verdict">
+      <strong class="total">"{total}"</strong>
+      <div>
+        <h2>{verdict(total)}</h2><p>"out of 100, with every grain counted once"</p>
+      </div>
+    </div>
+    children()
   </section>
 }
 
