@@ -82,6 +82,7 @@ button:not(.primary, .plain, [role="tab"]):enabled:hover { background: #1f5361 }
 .to-score { display: none }
 .verdict h2 { font-size: 1.15rem; line-height: 1.15 }
 .verdict p, .forecast { color: var(--faint); font-size: 0.85rem; line-height: 1.35 }
+.practiced { color: var(--brass); font-size: 0.85rem; font-weight: 500; white-space: nowrap }
 .forecast strong { color: var(--ink) }
 .total { color: var(--brass); font: 500 3.5rem / 1 var(--font-heading) }
 .marks { margin: 0; padding: 0; list-style: none }
@@ -235,6 +236,8 @@ i.of-rock, .of-rock::before { background: var(--rock) }
 .logbook td { font-size: 1rem; vertical-align: middle }
 .logbook .entry-name { font-family: var(--font-heading); font-size: 1.15rem }
 .logbook .entry-total { color: var(--brass); font-size: 1.15rem; font-weight: 600 }
+.beach-entry { display: grid; justify-items: start; gap: 0.35rem }
+.beach-entry :is(button, p) { font-family: var(--font-sans) }
 .pair { display: flex; gap: 0.5rem }
 .pair canvas { flex: none; width: 7rem; max-width: none }
 

@@ -129,6 +129,7 @@ pub fn bring_tray_back() {
 pub fn move_on() {
   clear_tray()
   @walk.move_on()
+  if @walk.visits.is_empty() { practicing.forget_bests() }
 }
 
 // A hidden tab gets no frames, so a look isn't used up while nobody can see it.

@@ -5,6 +5,7 @@ import extra/data_table
 import ./game
 import ./layout { loupe }
 import ./pinch { Pinch }
+import ./practice_bench { BestTry, PracticeButton }
 import ./recipe { Property }
 import ./scenery
 import ./scorecard { Forecast, offer_focus }
@@ -64,6 +65,12 @@ pub view Logbook() {
         <div class="pair">
           <Thumbnail pinch={visit.sample} label={visit.name}/>
           <Thumbnail pinch={visit.mix} label="Your mix for {visit.name}"/>
+        </div>
+      } else if field == "name" and @visits.get(entry.position) is some(visit) {
+        <div class="beach-entry">
+          <span>{visit.name}</span>
+          <PracticeButton visit={visit} class="small" aria-label="Practice at {visit.name}"/>
+          <BestTry beach={visit.name}/>
         </div>
       } else {
         "{@table.cell_text(entry, field)}"

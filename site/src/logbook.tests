@@ -1,6 +1,9 @@
-import test_tabs { BrowserTab, css }
+import test_tabs { BrowserTab, css, wait }
 import ./canvas_helpers { expect_grains, expect_loupe_of, in_loupe }
-import ./helpers { follow_dials, glimpse, mix_and_sieve, open_game, seed, turtle_notch }
+import ./helpers {
+  check_try, follow_dials, glimpse, mix_and_sieve, open_game, seed, set_dials, turtle_notch,
+}
+import ./recipe { Blend, Recipe }
 import ./walk { Walk }
 
 with test_tabs
@@ -31,7 +34,7 @@ test "the logbook has each beach's card, and adds them up" {
   names = ["Turtle Notch", "Cowrie Cove", "Frigate Spit", "Urchin Gap", "Manta Landing"]
 
   for i, row in tab.texts(css(".logbook tbody tr")) {
-    expect row == "{names[i]} {cards[i].map(points => "{points}").join(" ")} {totals[i]}"
+    expect row == "{names[i]} Practice {cards[i].map(points => "{points}").join(" ")} {totals[i]}"
   }
 
   expect tab.count(css(".logbook tbody tr")) == 5 and tab.count(css(".logbook canvas")) == 10
@@ -123,4 +126,86 @@ fn presses_of_a_walk() -> List<Text> {
   ["Next beach", "Next beach", "Next beach", "Next beach", "Open the logbook"].flat_map(way_on => {
     ["Let the wave draw back", "Seen enough", "Sieve both", "Skip to the score", way_on]
   })
+}
+
+test "practice from a row is at that beach, and changes nothing in the logbook but that row's note" {
+  set_time_limit(120s)
+  tab = open_game()
+  tab.resize(1280, 800, pixel_ratio: 2.0)
+  _ = amble(tab, 5)
+  rows = tab.texts(css(".logbook tbody tr"))
+  summary = tab.texts(css(".scorecard"))
+  var walk = Walk(seed)
+  for _ in 1..=5 {
+    walk.look()
+    walk.look_away()
+    walk.sieve()
+    walk.move_on()
+  }
+
+  spit = copy walk.visits[2]
+  tab.click("Practice at Frigate Spit")
+  wait(500ms)
+  expect tab.name_of(css("#picture-beach")) == "Frigate Spit: 256 grains under the loupe"
+  expect_grains(tab, css("#picture-beach"), spit.sample.grains, in_loupe(spit.sample))
+  expect_grains(tab, css("#picture-mix"), spit.mix.grains, in_loupe(spit.mix))
+  set_dials(tab, Recipe {
+    size: 5,
+    variety: 16,
+    roundness: 2,
+    blend: Blend { coral: 7, shell: 12 },
+  })
+
+  check_try(tab)
+  expect tab.texts(css(".run")) == ["Counted 31. Tries: 100"]
+  tab.click("Back")
+
+  noted: List<Text> = ["Frigate Spit Practice Practiced to 100 46 34 12 34 31"]
+  expect tab.texts(css(".logbook tbody tr")) == rows[..2] + noted + rows[3..]
+  expect tab.is_focused("Practice at Frigate Spit") and tab.texts(css(".scorecard")) == summary
+  for place, pinch in [spit.sample, spit.mix] {
+    expect_grains(tab, thumbnail(2, place), pinch.grains, in_loupe(pinch))
+  }
+
+  expect numbers(tab, ".trail strong") == [36, 44, 31, 26, 47]
+  expect numbers(tab, ".total, .points") == [184, 28, 29, 52, 41]
+  expect tab.has_text(css(".verdict"), "Your best walk is 184.")
+  expect tab.stored(:local, "best-walk") == "184"
+
+  walk.move_on()
+  tab.click("Walk on")
+  tab.click("Let the wave draw back")
+  wait(1.2s)
+  expect tab.name_of(css("#picture-beach")) == "Pandanus Bay: 193 grains under the loupe"
+  expect_grains(tab, css("#picture-beach"), walk.sample.grains, in_loupe(walk.sample))
+  for button in ["Seen enough", "Sieve both", "Skip to the score"] { tab.click(button) }
+
+  expect tab.texts(css(".total, .practiced")) == ["33"]
+}
+
+test "a best try lasts to the logbook, and is gone when a later walk comes to a beach of that name" {
+  set_time_limit(120s)
+  tab = open_game()
+  tab.set_reduced_motion(true)
+  for number in 1..=15 {
+    glimpse(tab)
+    tab.click("Sieve both")
+    if number == 1 {
+      tab.click("Practice")
+      tab.type("Variety", "3")
+      for button in ["Check this try", "Back"] { tab.click(button) }
+    }
+
+    tab.click(if number % 5 == 0 { "Open the logbook" } else { "Next beach" })
+    if number == 5 {
+      expect tab.texts(css("tr:first-child .practiced")) == ["Practiced to 56"]
+    }
+
+    if number % 5 == 0 { tab.click("Walk on") }
+  }
+
+  glimpse(tab)
+  tab.click("Sieve both")
+  expect tab.is_visible("Turtle Notch") and tab.is_visible("Practice")
+  expect tab.count(css(".practiced")) == 0
 }

@@ -15,6 +15,10 @@ pub view PracticeButton(visit: Visit, ...button) {
   </button>
 }
 
+pub view BestTry(beach: Str) {
+  if practicing.bests.at(beach) is some(total) { <p class="practiced">"Practiced to {total}"</p> }
+}
+
 pub view PracticeHeader(beach: Str) {
   <header>
     <hgroup>

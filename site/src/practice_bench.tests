@@ -1,8 +1,8 @@
 import test_tabs { BrowserTab, TestColor, css, role, wait }
 import ./canvas_helpers { expect_grains, expect_loupe_of, in_loupe }
 import ./helpers {
-  colors_in, follow_dials, glimpse, mix_and_sieve, open_game, seed, set_dials, sieve_untouched,
-  turtle_notch,
+  check_try, colors_in, follow_dials, glimpse, mix_and_sieve, open_game, seed, set_dials,
+  sieve_untouched, turtle_notch,
 }
 import ./pinch { Pinch }
 import ./recipe { Blend, middling }
@@ -101,4 +101,74 @@ test "Back shows the card's samples as they were left, without sieving them agai
   tab.click("Back")
   wait(600ms)
   expect snapshot(tab) == left and tab.is_focused("Practice")
+}
+
+fn practice_once(tab: BrowserTab, dials: Recipe) {
+  tab.click("Practice")
+  set_dials(tab, dials)
+  check_try(tab)
+  tab.click("Back")
+}
+
+test "a try that beats the counted score is noted on the card, and the walk goes on as it would have" {
+  set_time_limit(120s)
+  tab = open_game()
+  tab.resize(1280, 800, pixel_ratio: 2.0)
+  sieve_untouched(tab)
+  practice_once(tab, middling)
+  expect tab.count(css(".practiced")) == 0
+  practice_once(tab, turtle_notch)
+  expect tab.texts(css(".total, .forecast, .practiced")) == [
+    "36",
+    "Cowrie Cove will differ most in variety, which you matched worst at Turtle Notch.",
+    "Practiced to 100",
+  ]
+
+  expect tab.texts(css(".trail strong")) == ["36"]
+
+  var unpracticed = Walk(seed)
+  unpracticed.look()
+  unpracticed.look_away()
+  unpracticed.sieve()
+  unpracticed.move_on()
+  tab.click("Next beach")
+  expect_in_loupe(tab, "mix", unpracticed.mix)
+  tab.click("Let the wave draw back")
+  expect_in_loupe(tab, "beach", unpracticed.sample)
+  expect tab.name_of(css("#picture-beach")) == "Cowrie Cove: 86 grains under the loupe"
+  for button in ["Seen enough", "Sieve both", "Skip to the score"] { tab.click(button) }
+
+  expect tab.texts(css(".total, .practiced")) == ["44"]
+}
+
+test "the best try outlasts a worse one and a better mix that isn't checked, but not a reload" {
+  set_time_limit(120s)
+  near = Recipe { size: 13, variety: 13, roundness: 12, blend: Blend { coral: 5, shell: 8 } }
+  tab = open_game(start: 11)
+  sieve_untouched(tab)
+  practice_once(tab, near)
+  tab.click("Practice")
+  expect notches(tab) == ["10", "10", "10", "7", "13"]
+  set_dials(tab, Recipe { ..near, blend: Blend { coral: 7, shell: 10 } })
+  check_try(tab)
+  expect tab.texts(css(".total, .run")) == ["78", "Counted 67. Tries: 78"]
+  expect tab.texts(css(".change")) == ["+30", "+33", "+22", "−44"]
+  tab.click("Adjust")
+  set_dials(tab, Recipe { ..near, blend: Blend { coral: 3, shell: 6 } })
+  tab.click("Back")
+  expect tab.texts(css(".total, .practiced")) == ["67", "Practiced to 89"]
+
+  tab.reload()
+  sieve_untouched(tab)
+  expect tab.texts(css(".total, .practiced")) == ["67"]
+}
+
+test "a try counts once it's checked, though its card isn't waited for" {
+  tab = open_game()
+  sieve_untouched(tab)
+  tab.click("Practice")
+  tab.type("Variety", "3")
+  for button in ["Check this try", "Back"] { tab.click(button) }
+
+  expect tab.is_visible("Practiced to 56")
 }

@@ -2,12 +2,13 @@
 // only be changed by its own file, and the walk is there.
 import browser
 import ./game
-import ./practice { Practice }
+import ./practice { Bests, Practice }
 import ./recipe { Recipe }
 import ./walk { Visit }
 
 // This is none while the walk is on show.
 pub var current: Practice? = none
+pub var bests = Bests()
 var openings = 0
 
 // The beach whose Practice button is about to be given back the focus.
@@ -26,6 +27,7 @@ pub fn set_dials(dials: Recipe) {
 pub fn check() {
   if edit @current is some(practice) {
     practice.check()
+    @bests.record(practice)
     game.sift()
   }
 }
@@ -40,6 +42,8 @@ pub fn go_back() {
   @just_left = practice.visit.name
   game.bring_tray_back()
 }
+
+pub fn forget_bests() { @bests = Bests() }
 
 // A card and the logbook each scroll as they appear, and fade parts in. That's for a first sight.
 pub fn resume_if_left(beach: Str, button: HTMLElement) {

@@ -2,7 +2,7 @@
 import browser
 import ./game
 import ./grain { rounded }
-import ./practice_bench { PracticeButton }
+import ./practice_bench { BestTry, PracticeButton }
 import ./recipe { Blend, Mineral, Notch, Property, Recipe, top_notch }
 import ./score { Points }
 import ./texture { Texture, measure }
@@ -25,6 +25,7 @@ pub view Scorecard() {
       for property in Property.all { <Mark property={property} points={@score.of(property)}/> }
     </ul>
     if not @is_last { <Forecast/> }
+    <BestTry beach={game.walk.beach_name()}/>
     <div class="actions">
       if game.walk.visits.last() is some(visit) { <PracticeButton visit={visit}/> }
       <button class="primary" on.click={game.move_on()}>
