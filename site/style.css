@@ -290,6 +290,7 @@ i.of-rock, .of-rock::before { background: var(--rock) }
   .dial { gap: 0 }
   .toolbar { gap: 0.75rem }
   .pair canvas { width: 5.5rem }
+  .beach-entry { grid-template-columns: 1fr auto; align-items: center; width: 100%; row-gap: 0 }
 
   :is(.stage-arriving, .stage-looking) :is(.sample.mix, .dials),
   .stage-looking .panel .actions,
@@ -343,6 +344,29 @@ i.of-rock, .of-rock::before { background: var(--rock) }
   .stage-arriving .bench { display: flex; flex-direction: column; align-items: stretch }
   .stage-arriving .tray { position: sticky; top: 0; z-index: 1; backdrop-filter: blur(2rem) }
   html:has(.stage-arriving) { scroll-padding-block: calc(100svh - 30px) 28px }
+}
+
+/* Practice keeps its whole heading, and has both loupes side by side in every window. */
+
+main.practice > header { flex-wrap: nowrap; column-gap: 0.75rem }
+.practice header button { flex: none; min-height: 2.75rem }
+.practice hgroup p, .practice.stage-mixing .sample.beach { display: block }
+.practice.stage-mixing .samples { grid-template-columns: repeat(2, minmax(0, 1fr)) }
+
+@media (max-width: 40rem) or ((orientation: landscape) and (max-height: 40rem)) {
+  .practice h1 { font-size: 1.1rem; line-height: 1.1 }
+  .practice hgroup p { font-size: 0.8rem }
+  .practice.stage-mixing .samples { gap: 0.4rem }
+  .practice.stage-mixing h2 { font-size: 1rem; white-space: nowrap }
+}
+
+@media (orientation: landscape) and (min-width: 34rem) and (max-height: 40rem) {
+  .practice.stage-mixing { grid-template-columns: minmax(0, 1fr) 17.5rem; --edge: 0.9rem }
+}
+
+/* The loupes leave room under them for a dial, however short the window is. */
+@media (max-width: 62rem) and (not ((orientation: landscape) and (min-width: 34rem) and (max-height: 40rem))) {
+  .practice.stage-mixing .frame { max-width: calc(100svh - 9rem) }
 }
 
 @media (prefers-reduced-motion: reduce) {

@@ -5,6 +5,9 @@ import ./practicing
 import ./recipe { Recipe }
 import ./walk { Visit }
 
+// A focus ring reaches 4 pixels beyond its dial.
+const ring_room = 6.0
+
 pub view PracticeButton(visit: Visit, ...button) {
   <button
     on.mount={await practicing.resume_if_left(visit.name, element)}
@@ -33,10 +36,35 @@ pub view PracticeBench(dials: Recipe) {
   // The page may still be scrolled down to the button that led here.
   task start_at_top { Window.scroll("html", 0, 0) }
 
-  <section class="panel" aria-label="Workbench">
+  // A phone's address bar changes only the height, and does that while the page is being scrolled.
+  task follow_turns_of_the_phone {
+    loop {
+      width = Window.size().0
+      await Window.wait_for(["resize"])
+      if Window.size().0 != width { uncover_dial() }
+    }
+  }
+
+  <section
+    class="panel"
+    aria-label="Workbench"
+    on.focusin={uncover_dial()}
+    on.input={uncover_dial()}
+  >
     <Dials dials={dials} on.turn={practicing.set_dials(value)}/>
     <div class="actions">
       <button class="primary" on.click={practicing.check()}>"Check this try"</button>
     </div>
   </section>
+}
+
+// The browser only scrolls to a dial that's tabbed to, and not to one that's pressed while it's
+// half hidden, or turned after it has been scrolled away.
+fn uncover_dial() {
+  dial = (document.query_selector(".dials :focus") else return).get_bounding_client_rect()
+  tray = (document.query_selector(".tray") else return).get_bounding_client_rect()
+  ceiling = if dial.left < tray.right { tray.bottom } else { 0.0 }
+  hidden_above = max(ceiling - (dial.top - ring_room), 0.0)
+  hidden_below = max(dial.bottom + ring_room - F64(window.inner_height), 0.0)
+  window.scroll_by(0, hidden_below - hidden_above)
 }

@@ -1,5 +1,5 @@
 import test_tabs { BoundingBox, BrowserTab, css, role, wait }
-import ./helpers { glimpse, open_game, set_dials }
+import ./helpers { glimpse, open_game, set_dials, sieve_untouched }
 import ./recipe { Recipe, middling }
 
 with test_tabs
@@ -255,4 +255,135 @@ test "a small phone held upright keeps the whole mix in view while the ingredien
   glimpse(tab)
   tab.press_in("Where coral ends", "right")
   expect is_on_screen(tab.bounding_box(css("#picture-mix")), 375, 553)
+}
+
+fn open_practice(width: Int, height: Int) -> BrowserTab {
+  tab = open_game()
+  tab.resize(width, height)
+  sieve_untouched(tab)
+  tab.click("Practice")
+  tab
+}
+
+fn expect_both_pinches(tab: BrowserTab, width: Int, height: Int) {
+  (beach, mix) = (tab.bounding_box(css("#picture-beach")), tab.bounding_box(css("#picture-mix")))
+  expect is_on_screen(beach, width, height) and is_on_screen(mix, width, height)
+  expect (beach.width - mix.width).abs() < 0.1 and not beach.overlaps(mix)
+
+  // Shrinking them to specks would fit them too.
+  expect beach.width >= min(0.2 * F64(width), 0.5 * F64(height))
+}
+
+// The ring reaches 4 pixels beyond the dial, as site/test/focus_ring.py finds.
+fn expect_dial_and_both_pinches(tab: BrowserTab, width: Int, height: Int) {
+  dial = tab.bounding_box(css(".dials :focus"))
+  ring = BoundingBox {
+    x: dial.x - 4.0,
+    y: dial.y - 4.0,
+    width: dial.width + 8.0,
+    height: dial.height + 8.0,
+  }
+
+  expect is_on_screen(ring, width, height) and not ring.overlaps(tab.bounding_box(css(".tray")))
+  expect_both_pinches(tab, width, height)
+}
+
+test "in practice, the dial that has the focus is on the screen with its ring and both pinches" {
+  set_time_limit(120s)
+  all = windows + [(390, 740), (844, 340), (1280, 800), (540, 320), (992, 641), (1366, 625)]
+  (width, height) = all[each(0..all.size)]
+  tab = open_practice(width, height)
+
+  // These two have no room for the heading over both the loupes and a dial.
+  if not [(540, 320), (992, 641)].has((width, height)) {
+    for words in [css("h1"), css("hgroup p"), "Back"] {
+      expect is_on_screen(tab.bounding_box(words), width, height)
+    }
+  }
+
+  for key in List.filled(4, "tab") + List.filled(4, "shift+tab") {
+    expect_dial_and_both_pinches(tab, width, height)
+    tab.press(key)
+  }
+
+  expect_dial_and_both_pinches(tab, width, height)
+  expect not tab.overflows_horizontally(css("html, .panel, .samples"))
+
+  // Scrolling by hand can hide the dial, but only until it's turned.
+  for (dial, distance) in [("Grain size", 5000.0), ("Where rock begins", -5000.0)] {
+    tab.focus(dial)
+    tab.scroll_by(css("#picture-mix"), 0.0, distance)
+    expect_both_pinches(tab, width, height)
+    tab.press("right")
+    expect_dial_and_both_pinches(tab, width, height)
+  }
+
+  for button in ["Check this try", "Skip to the score", "Adjust"] { tab.click(button) }
+
+  expect_dial_and_both_pinches(tab, width, height)
+  tab.click("Back")
+  expect is_on_screen(tab.bounding_box("Practice"), width, height)
+}
+
+test "in practice, the dial and both pinches stay on the screen as the phone is turned" {
+  tab = open_practice(390, 740)
+  tab.focus("Where rock begins")
+  for (width, height) in [(844, 340), (390, 740)] {
+    tab.resize(width, height)
+    wait(400ms)
+    expect_dial_and_both_pinches(tab, width, height)
+  }
+}
+
+test "in practice, a dial that's pressed while it's half off the screen comes into view" {
+  tab = open_practice(844, 340)
+  tab.scroll_by(css("#picture-mix"), 0.0, tab.bounding_box("Where coral ends").y - 326.0)
+  expect not is_on_screen(tab.bounding_box("Where coral ends"), 844, 340)
+  tab.point_at("Where coral ends", 10.0, 7.0)
+  tab.pointer_down()
+  tab.pointer_up()
+  expect tab.is_focused("Where coral ends")
+  expect_dial_and_both_pinches(tab, 844, 340)
+}
+
+test "a checked try's columns are on the screen, and no button covers them however it's scrolled" {
+  set_time_limit(120s)
+  (width, height) = each((390, 740), (844, 340), (1280, 800))
+  tab = open_practice(width, height)
+  tab.click("Check this try")
+  wait(6s)
+  expect is_on_screen(tab.bounding_box(css("#frame-beach")), width, height)
+  expect tab.is_focused(role(:region, "Score"))
+  tab.scroll_by(css("main"), 0.0, -5000.0)
+  for _ in 0..5 {
+    sand = tab.bounding_boxes(css(".sample canvas, .tubes li, .tally"))
+    buttons = tab.bounding_boxes(css("button"))
+    expect sand.size == 18 and buttons.size >= 8
+    expect not buttons.any(button => sand.any(box => box.overlaps(button)))
+    tab.scroll_by(css("main"), 0.0, tab.bounding_box(css(".samples")).height / 4.0)
+  }
+
+  if width <= 992 { tab.click("Score ↓") }
+  expect is_on_screen(tab.bounding_box(css(".total")), width, height)
+}
+
+test "the logbook shows each row's Practice without scrolling sideways, and Back finds that row" {
+  set_time_limit(120s)
+  tab = open_game()
+  for way_on in List.filled(4, "Next beach") + ["Open the logbook"] {
+    sieve_untouched(tab)
+    expect not tab.overflows_horizontally(css(".scorecard, .scorecard button"))
+    tab.click(way_on)
+  }
+
+  for (width, height) in [(390, 740), (320, 568), (844, 340), (1024, 700)] {
+    tab.resize(width, height)
+    tab.scroll_by(css("main"), 0.0, -5000.0)
+    buttons = tab.bounding_boxes(css(".logbook button"))
+    expect buttons.size == 5 and buttons.all(box => 0.0 <= box.x <= F64(width) - box.width)
+    expect not tab.overflows_horizontally(css("html"))
+    for button in ["Practice at Manta Landing", "Back"] { tab.click(button) }
+
+    expect is_on_screen(tab.bounding_box("Practice at Manta Landing"), width, height)
+  }
 }

@@ -56,3 +56,6 @@ with open_tab() as tab:
         tab.click("Let the wave draw back")
         tab.click("Seen enough")
         expect_whole_rings(tab, f"in the walk at {window}")
+        tab.click("Sieve both")
+        tab.click("Practice")
+        expect_whole_rings(tab, f"in practice at {window}")

@@ -22,7 +22,8 @@ WIPE = """{
 PICTURES = "[...document.querySelectorAll('canvas')].map(it => [it.ariaLabel, it.toDataURL()])"
 
 BEACH = ["Let the wave draw back", "Seen enough", "Sieve both"]
-PRESSES = BEACH + ["By ingredient", "Loupes"] + 4 * (["Next beach"] + BEACH) + ["Open the logbook"]
+PRACTICE = ["Practice", "Check this try", "Back"]
+PRESSES = BEACH + ["By ingredient"] + PRACTICE + ["Loupes"] + 4 * (["Next beach"] + BEACH) + ["Open the logbook"]
 
 
 def expect_pictures(tab, expected, when):
