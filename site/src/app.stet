@@ -9,9 +9,15 @@ import ./samples { Samples }
 import ./scorecard { Scorecard }
 import ./sorting { Sifting, Sorting }
 import ./try_card { TryCard }
-import ./walk { beach_count }
+import ./walk { Walk, beach_count }
 import ./wipes
 import ./workbench { Workbench }
+
+// Only moving on can change a walk whose beach is sieved, and practice shows neither of these.
+claim never uses Walk.move_on except [Scorecard, Summary]
+
+// Nothing is saved but the best walk, as its last beach is sieved.
+claim never uses Storage.set except [game.sieve]
 
 view Page() {
   <main
