@@ -57,7 +57,7 @@ view PracticeScreen(practice: Practice) {
   <div class="bench">
     <Tray/>
     if not practice.is_checked {
-      <PracticeBench dials={practice.dials}/>
+      <PracticeBench/>
     } else if game.sift.running {
       <Sifting/>
     } else {

@@ -2,30 +2,33 @@ import widgets/range_slider { Range }
 import ./game
 import ./recipe { Blend, Mineral, Notch, Property, Recipe, top_notch }
 
-pub view Dials(dials: Recipe, on.turn: Recipe) {
+pub view Dials(on.turn: Recipe) {
+  // A parameter would be out of date for the second of two dials that are turned at once.
+  live dials = game.dials
+
   <fieldset class="dials" aria-label="Dials" disabled={game.stage == :looking}>
     <Dial
       property={:size}
-      notch={dials.size}
+      notch={@dials.size}
       low="Fine"
       high="Coarse"
-      on.turn={on.turn(Recipe { ..dials, size: value })}
+      on.turn={on.turn(Recipe { ..@dials, size: value })}
     />
     <Dial
       property={:variety}
-      notch={dials.variety}
+      notch={@dials.variety}
       low="All one size"
       high="Jumbled"
-      on.turn={on.turn(Recipe { ..dials, variety: value })}
+      on.turn={on.turn(Recipe { ..@dials, variety: value })}
     />
     <Dial
       property={:roundness}
-      notch={dials.roundness}
+      notch={@dials.roundness}
       low="Jagged"
       high="Smooth"
-      on.turn={on.turn(Recipe { ..dials, roundness: value })}
+      on.turn={on.turn(Recipe { ..@dials, roundness: value })}
     />
-    <BlendDial blend={dials.blend} on.turn={on.turn(Recipe { ..dials, blend: value })}/>
+    <BlendDial blend={@dials.blend} on.turn={on.turn(Recipe { ..@dials, blend: value })}/>
   </fieldset>
 }
 

@@ -37,6 +37,7 @@ var put_aside = (@tray, @weighing, @spotlight)
 // What's on show, which is practice if that's open, and otherwise the walk.
 pub live beach_name = practicing.current?.visit.name else @walk.beach_name()
 pub live sample = practicing.current?.visit.sample else @walk.sample
+pub live dials = practicing.current?.dials else @walk.dials
 pub live mix = practicing.current?.mix else @walk.mix
 
 pub live stage: Stage = match practicing.current {

@@ -2,7 +2,6 @@
 import browser
 import ./dials { Dials }
 import ./practicing
-import ./recipe { Recipe }
 import ./walk { Visit }
 
 // A focus ring reaches 4 pixels beyond its dial.
@@ -32,7 +31,7 @@ pub view PracticeHeader(beach: Str) {
   </header>
 }
 
-pub view PracticeBench(dials: Recipe) {
+pub view PracticeBench() {
   // The page may still be scrolled down to the button that led here.
   task start_at_top { Window.scroll("html", 0, 0) }
 
@@ -51,7 +50,7 @@ pub view PracticeBench(dials: Recipe) {
     on.focusin={uncover_dial()}
     on.input={uncover_dial()}
   >
-    <Dials dials={dials} on.turn={practicing.set_dials(value)}/>
+    <Dials on.turn={practicing.set_dials(value)}/>
     <div class="actions">
       <button class="primary" on.click={practicing.check()}>"Check this try"</button>
     </div>

@@ -5,7 +5,7 @@ import ./helpers {
   sieve_untouched, turtle_notch,
 }
 import ./pinch { Pinch }
-import ./recipe { Blend, middling }
+import ./recipe { Blend, Recipe, middling }
 import ./walk { Walk }
 
 with test_tabs

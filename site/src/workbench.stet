@@ -26,7 +26,7 @@ pub view Workbench() {
         }
       }
     </div>
-    <Dials dials={game.walk.dials} on.turn={game.set_dials(value)}/>
+    <Dials on.turn={game.set_dials(value)}/>
     if game.walk.stage == :arriving {
       <label class="switch">
         <input
