@@ -84,7 +84,7 @@ must hold wins, so the hint is "Try more rock and less coral". No hint changes u
 ## The rules, and how they're kept
 
 The proofs are about the rules' files, and about calls that return, so none says that the page never
-stops with an error. None reaches a view or a canvas either. That the page keeps one walk, passes each
+stops with an error. None says what a view or a canvas shows. That the page keeps one walk, passes each
 click on to it, and shows its grains and its figures is only tested, mostly from one seed.
 
 **Scoring uses the grains that are visible.** The score is worked out from the same two lists of
@@ -150,6 +150,35 @@ not why.
 - Only tested: finding the widest tenth and its shares, which decide whether there were giants; each
   ingredient's brightness; the words and figures that a verdict is shown in; and what Show lights.
 
+**Practice never changes the walk.**
+- Proved: only moving on can change a walk whose beach is sieved. The compiler checks that only the
+  walk's score card and the logbook's summary can move on, and that only sieving a beach of the walk
+  saves anything. Practice has its own copy of the two pinches, and its own random numbers.
+- Only tested: that practice shows neither of those, that the next beach and the next walk start with
+  the same grains as without it, and that Back shows the samples as they were.
+
+**A try is scored from the two pinches on show.**
+- Proved: practice opens with the pinches and dials of the visit that it's given. The beach's pinch
+  never changes, and the mix changes only when the dials are set, which a checked try refuses.
+- Proved: a try's score compares those two pinches by the walk's rules, and the beach's recipe scores
+  100. Each check adds that score to the run, which keeps the last six. The columns and the notes come
+  from the functions that are proved above.
+- Proved: a beach's best is raised just when a checked try beats both it and the score that counted,
+  and recording a try never lowers or loses one.
+- Only tested: that each Practice button opens its own beach, that those pinches are the ones that are
+  drawn and sieved, the changes in points, and that the bests are kept until a new walk and no longer.
+- Only tested: that a dial, its ring and both pinches are on the screen, in fifteen windows and as a
+  phone is turned. Scrolling by hand can hide the dial, though not the pinches, until it's next turned.
+
+**A notch turned as a hint says brings that dial nearer to the beach's.**
+- Proved: there's a hint just when a try is short of 100. It's about the property that was matched
+  worst, and points the way that the grains do. It names the ingredients that are furthest short and
+  furthest over, unless the dial doesn't have that one short, or over.
+- Proved: a hint on ingredients can be followed, and a notch of it gets nearer to the beach's blend.
+- Only tested: that a hint on size, variety or roundness gets nearer, and that the beach's own blend is
+  never what's matched worst, which would be an error. The tests try every pair of settings of size
+  and variety, every pair of roundnesses, and every blend. A hint's wording is only tested too.
+
 That no two grains are alike, that the wave hides a beach outside its looks, and the timer are only
 tested.
 
@@ -159,14 +188,15 @@ It's all in site/src.
 
 | | |
 |-|-|
-| Rules | `recipe`, `grain`, `scoop`, `packing`, `pinch`, `texture`, `score`, `sieve`, `lures`, `coast`, `walk` |
+| Rules | `recipe`, `grain`, `scoop`, `packing`, `pinch`, `texture`, `score`, `sieve`, `lures`, `coast`, `walk`, `practice`, `hint` |
 | Geometry | `outline`, `layout`, `piles`, `scene` |
 | Painting | `grain_art`, `sprites`, `scenery`, `water`, `picture`, `wipes` |
-| State and views | `game`, `app`, `samples`, `workbench`, `dials`, `field_guide`, `sorting`, `findings`, `scorecard`, `logbook` |
+| State and views | `game`, `practicing`, `app`, `samples`, `workbench`, `dials`, `field_guide`, `sorting`, `findings`, `scorecard`, `logbook`, `practice_bench`, `try_card` |
 
 The page tests share helpers.tests, which plays the game, and canvas_helpers.tests, which reads sand
-back from a canvas. The scripts in site/test drive the built site in Chromium, for the wiped canvases
-and the address bar, which a page test can't imitate.
+back from a canvas. The scripts in site/test drive the built site in Chromium, for the wiped canvases,
+the address bar, the focus ring and two dials turned at once, which a page test can't imitate or see.
 
 It uses Stet's look, its tabs, its two-thumbed slider and extra/data_table. The counts under the
 tubes are a plain list and not a data table, since they're labels that have to line up with a canvas.
+A try's four marks are a list too, as they are on the walk's card.
