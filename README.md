@@ -16,15 +16,6 @@ them once it's sieved, with its pinch beside yours.
 
 Stet's pages are experimental, and this one has been tried only in Chromium, and not on a real phone.
 
-## A question for the owner
-
-**Is it right that a hint passes over an ingredient whose dial is already the beach's?** A tie between
-ingredients goes to coral, then shell, and a notch turned as a hint says must bring the dial nearer.
-With the coarsest sand, which has few grains, those two can clash. Take a beach of size 19, variety
-17, coral 40% and shell 10%, and a try of size 20, variety 17, coral 45% and shell 10%. Rounding leaves
-shell and rock both 3 points short, and "more shell and less coral" would get no nearer. The rule that
-must hold wins, so the hint is "Try more rock and less coral". No hint changes unless it would mislead.
-
 ## Rules that the brief doesn't give
 
 - **"Matched worst"** means on the beach just played, and not on average. A tie goes to the dial that
@@ -59,6 +50,24 @@ must hold wins, so the hint is "Try more rock and less coral". No hint changes u
 - Every finished walk counts toward the best, timed or not, and whatever its address. Its total is
   saved as its fifth beach is sieved, and a saved best is believed.
 - A dial's focus ring is drawn whole.
+- The logbook shows each row's five figures, their headings, both pictures and "Practice" without
+  scrolling sideways, at any width from 320 up.
+
+### Keeping to coarser sand
+
+- The switch "Keep to coarser sand" is just above "Next beach" and "Walk on", and nowhere else. It
+  starts off, and stays as it's set until a reload. What counts is how it's set when one of those two
+  is pressed, so it never changes a beach that's been reached.
+- A new beach is **too fine** if its size is below notch 7. After a beach that's itself below 7, it's
+  too fine only if it's no coarser than that one.
+- **With the switch on, no beach that's arrived at is too fine.** One that would have been gets another
+  size, and keeps its name, variety, roundness and ingredients. Any other comes just as it would if the
+  switch were off for that press, grain for grain. Later beaches follow on from the one that came.
+- The new size still moves as "varies most" says, so the forecast stays true. It's drawn by lot from
+  the coarser side of the beach that's left. From notch 14 up there's no room there for a leap, so it
+  leaps finer, but no further than notch 7.
+- **If the switch is never turned on, every walk is as it was before there was one,** grain for grain.
+- The size dial keeps all its notches, and these walks count toward the best like any other.
 
 ### Practice
 
@@ -75,7 +84,9 @@ must hold wins, so the hint is "Try more rock and less coral". No hint changes u
   property's points with their change from the mix that counted. It has no forecast, notches or measures.
 - **A try that's short of 100 gets one hint,** about the property that it matched worst. Its direction
   goes by the visible grains. For ingredients it names the one that's furthest short and the one that's
-  furthest over, in whole percentages, and a tie goes to coral, then shell (but see the question above).
+  furthest over, in whole percentages, and a tie goes to coral, then shell.
+- **A hint passes over an ingredient whose dial is already right,** even if rounding leaves its share
+  as far out as another's, as it can in the coarsest sand.
 - **One notch turned as a hint says always brings that dial nearer to the beach's.**
 - Once a try beats the score that counted, that beach's card and row say "Practiced to" the best try
   there. A try counts from when it's checked, even if its card isn't waited for. The figure never goes
