@@ -71,3 +71,37 @@ test "five perfect beaches make 500, and the next walk starts from nothing" {
   walk.move_on()
   expect walk.stage == :arriving and walk.beach_number() == 1 and walk.total() == 0
 }
+
+// Boils down a beach's name, and every grain of both pinches and its place, to one number.
+fn Walk.fingerprint(self) -> Int {
+  var numbers = @beach_name().bytes.map(byte => Int(byte))
+  for pinch in [@sample, @mix] {
+    for i, grain in pinch.grains {
+      numbers.extend([grain.width, grain.roundness, Int(grain.mineral), Int(grain.look)])
+      numbers.extend([pinch.spots[i].x, pinch.spots[i].y])
+    }
+  }
+
+  var print = 0
+  for number in numbers { print = (31 * print + number).floor_mod(1_000_003) }
+
+  print
+}
+
+// The fingerprints of each beach of two walks, added up.
+fn two_walks(seed: Int) -> Int {
+  var walk = Walk(seed), sum = 0
+  for number in 1..=10 {
+    sum += walk.fingerprint()
+    walk.play(_ => middling)
+    walk.move_on()
+    if number == 5 { walk.move_on() }
+  }
+
+  sum
+}
+
+// These were taken before there was a switch for coarser sand. Each seed comes to a fine beach.
+test "a seed's walks keep their grains" {
+  expect [7, 14, 21, 23, 43].map(two_walks) == [6697192, 3918818, 4716360, 6225217, 5005578]
+}
