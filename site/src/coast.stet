@@ -6,6 +6,9 @@ import ./recipe { Blend, Mineral, Notch, Property, Recipe, middling, top_notch }
 const shortest_leap = 7
 const longest_drift = 4
 
+// Below this size, it's hard to tell jagged from smooth on a phone.
+const finest_coarse_size = 7
+
 pub fn first_beach(edit rng: Rng) -> Recipe {
   Recipe {
     size: moved(middling.size, 2 + rng.below(6), edit rng),
@@ -26,6 +29,21 @@ pub fn next_beach(last: Recipe, weakest: Property, edit rng: Rng) -> Recipe {
   }
 }
 
+// Gives the next beach another size if it's too fine. Otherwise it draws no random number, so that
+// the beach's grains fall as they would have.
+pub fn kept_coarse(last: Recipe, next: Recipe, weakest: Property, edit rng: Rng) -> Recipe {
+  claim not is_too_fine(last, result) and result == Recipe { ..next, size: result.size }
+  claim if not is_too_fine(last, next) { result == next and identical(rng, old rng) }
+  claim if leaps_only_in(last, next, weakest) { leaps_only_in(last, result, weakest) }
+
+  if next.size >= min(finest_coarse_size, last.size + 1) { return next }
+  Recipe { ..next, size: next_coarse_size(last.size, weakest == :size, edit rng) }
+}
+
+pub spec fn is_too_fine(last: Recipe, next: Recipe) -> Bool {
+  if last.size < 7 { next.size <= last.size } else { next.size < 7 }
+}
+
 pub spec fn varies_most(last: Recipe, next: Recipe, property: Property) -> Bool {
   every other: Property {
     other == property or last.distance(next, other) < last.distance(next, property)
@@ -44,6 +62,15 @@ pub spec fn leaps_only_in(last: Recipe, next: Recipe, property: Property) -> Boo
 // reward a player who left the dials alone.
 fn next_notch(notch: Notch, is_leap: Bool, edit rng: Rng) -> Notch {
   moved(notch, stride(is_leap, max(notch, top_notch - notch), edit rng), edit rng)
+}
+
+// A size with no room for a leap above it has room for one below it that's still coarse.
+fn next_coarse_size(size: Notch, is_leap: Bool, edit rng: Rng) -> Notch {
+  if size + shortest_leap <= top_notch {
+    size + stride(is_leap, top_notch - size, edit rng)
+  } else {
+    size - stride(is_leap, size - finest_coarse_size, edit rng)
+  }
 }
 
 // The commonest ingredient has at least a third of the dial, so it always has a leap to give.

@@ -23,6 +23,30 @@ test "it's the weakest that differs most in the grains too, and not only on the 
   expect compare(before, measure(scoop(next, edit rng))).weakest() == weakest
 }
 
+test "that's so of a beach that's kept coarse too" (last: Recipe, weakest: Property, seed: u32) {
+  var rng = random.new(seed)
+  next =
+    kept_coarse(last, Recipe { ..next_beach(last, weakest, edit rng), size: 0 }, weakest, edit rng)
+  before = measure(scoop(last, edit rng))
+  expect compare(before, measure(scoop(next, edit rng))).weakest() == weakest
+}
+
+test "keeping coarse comes to every size that the forecast allows and isn't too fine, and no other" {
+  (size, weakest) = (each(0..=20), each(Property.size, Property.variety))
+  last = Recipe { ..middling, size }
+  var rng = random.new(1), landings = Set<Int>()
+  for _ in 0..300 {
+    next = next_beach(last, weakest, edit rng)
+    landings.add(kept_coarse(last, next, weakest, edit rng).size)
+  }
+
+  for notch in 0..=20 {
+    gap = (notch - size).abs()
+    is_forecast = if weakest == :size { gap >= 7 } else { 1 <= gap <= 4 }
+    expect landings.has(notch) == (is_forecast and (notch >= 7 or notch > size))
+  }
+}
+
 test "the first beach is never matched by leaving a dial alone" (seed: u32) {
   var rng = random.new(seed)
   beach = first_beach(edit rng)

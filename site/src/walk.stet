@@ -1,6 +1,6 @@
 // A walk is one game: five beaches, each of which is glimpsed, mixed and sieved.
 import random { Rng }
-import ./coast { leaps_only_in, varies_most }
+import ./coast { is_too_fine, leaps_only_in, varies_most }
 import ./grain { rounded }
 import ./pinch { Pinch, judge, pour }
 import ./recipe { Property, Recipe, middling }
@@ -196,7 +196,7 @@ fn matched(take walk: Walk) -> Walk {
 }
 
 // Goes on to the next beach, or home after the last, or from home to the start of a new walk.
-pub fn Walk.move_on(edit self) {
+pub fn Walk.move_on(edit self, keeps_coarse: Bool = false) {
   spec is_leaving =
     old @stage == :home or (old @stage == :sieved and old @visits.size < beach_count)
   claim if is_leaving {
@@ -211,19 +211,23 @@ pub fn Walk.move_on(edit self) {
     identical(self, old self)
   }
 
+  claim if is_leaving and keeps_coarse { not is_too_fine(old @beach, @beach) }
+
   match @stage {
     :sieved if @visits.size == beach_count => @stage = :home
-    :sieved => @arrive(copy @visits)
-    :home => @arrive([])
+    :sieved => @arrive(copy @visits, keeps_coarse)
+    :home => @arrive([], keeps_coarse)
     else => return
   }
 }
 
-fn Walk.arrive(edit self, take visits: List<Visit>) {
+fn Walk.arrive(edit self, take visits: List<Visit>, keeps_coarse: Bool) {
   require visits.size < beach_count
 
   var rng = @rng
-  beach = coast.next_beach(@beach, @score().weakest(), edit rng)
+  weakest = @score().weakest()
+  var beach = coast.next_beach(@beach, weakest, edit rng)
+  if keeps_coarse { beach = coast.kept_coarse(@beach, beach, weakest, edit rng) }
   sample = pour(beach, edit rng)
   mix = pour(middling, edit rng)
   self = Walk { rng, milestone: @milestone + 1, beach, sample, dials: middling, mix, visits }

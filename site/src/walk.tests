@@ -105,3 +105,26 @@ fn two_walks(seed: Int) -> Int {
 test "a seed's walks keep their grains" {
   expect [7, 14, 21, 23, 43].map(two_walks) == [6697192, 3918818, 4716360, 6225217, 5005578]
 }
+
+test "keeping coarse changes the size of a beach that's too fine, and nothing of any other" {
+  set_time_limit(120s)
+  var walk = Walk(each(14, 21, 23, 43)), changed = 0
+  for number in 1..=10 {
+    walk.play(_ => middling)
+    if number % 5 == 0 { walk.move_on(keeps_coarse: true) }
+    last = walk.beach.size
+    var plain = copy walk
+    plain.move_on()
+    walk.move_on(keeps_coarse: true)
+    if plain.beach.size >= 7 or plain.beach.size > last {
+      expect walk.fingerprint() == plain.fingerprint()
+    } else {
+      expect walk.beach.size >= 7 or walk.beach.size > last
+      expect Recipe { ..walk.beach, size: plain.beach.size } == plain.beach
+      expect walk.beach_name() == plain.beach_name()
+      changed += 1
+    }
+  }
+
+  expect 0 < changed < 10
+}
