@@ -25,6 +25,7 @@ const second_look_seconds = 4
 // An address such as /?seed=7 starts at the same beach for everyone.
 pub var walk = Walk(router.query("seed")?.to_int() else Random.below(1_000_000_000))
 pub var is_unhurried = false
+pub var keeps_coarse = false
 pub var seconds_looked = 0.0
 
 pub var tray = Tray.loupes
@@ -55,6 +56,8 @@ pub live look_seconds = if @walk.looks_left > 0 { first_look_seconds } else { se
 pub fn set_dials(dials: Recipe) { @walk.set_dials(dials) }
 
 pub fn set_unhurried(is_on: Bool) { @is_unhurried = is_on }
+
+pub fn set_keeps_coarse(is_on: Bool) { @keeps_coarse = is_on }
 
 pub fn look() {
   @seconds_looked = 0.0
@@ -129,7 +132,7 @@ pub fn bring_tray_back() {
 
 pub fn move_on() {
   clear_tray()
-  @walk.move_on()
+  @walk.move_on(keeps_coarse: @keeps_coarse)
   if @walk.visits.is_empty() { practicing.forget_bests() }
 }
 

@@ -8,7 +8,7 @@ import ./pinch { Pinch }
 import ./practice_bench { BestTry, PracticeButton }
 import ./recipe { Property }
 import ./scenery
-import ./scorecard { Forecast, offer_focus }
+import ./scorecard { CoarseSwitch, Forecast, offer_focus }
 import ./sprites { Sprites }
 import ./walk { Visit, beach_count }
 import ./wipes
@@ -130,6 +130,7 @@ pub view Summary() {
       }
     </ul>
     <Forecast/>
+    <CoarseSwitch/>
     <div class="actions"><button class="primary" on.click={game.move_on()}>"Walk on"</button></div>
   </section>
 }

@@ -26,6 +26,7 @@ pub view Scorecard() {
     </ul>
     if not @is_last { <Forecast/> }
     <BestTry beach={game.walk.beach_name()}/>
+    if not @is_last { <CoarseSwitch/> }
     <div class="actions">
       if game.walk.visits.last() is some(visit) { <PracticeButton visit={visit}/> }
       <button class="primary" on.click={game.move_on()}>
@@ -73,6 +74,18 @@ pub view Forecast() {
     <strong>{@score.weakest().label.lower_ascii()}</strong>
     ", {@reason}."
   </p>
+}
+
+pub view CoarseSwitch() {
+  <label class="switch">
+    <input
+      type="checkbox"
+      role="switch"
+      checked={game.keeps_coarse}
+      on.change={game.set_keeps_coarse(checked)}
+    />
+    "Keep to coarser sand"
+  </label>
 }
 
 view Mark(property: Property, points: Points) {
