@@ -84,7 +84,7 @@ button:not(.primary, .plain, [role="tab"]):enabled:hover { background: #1f5361 }
 .verdict p, .forecast { color: var(--faint); font-size: 0.85rem; line-height: 1.35 }
 .practiced { color: var(--brass); font-size: 0.85rem; font-weight: 500; white-space: nowrap }
 /* The switch is as tall as a finger needs, but takes that room from the gaps on either side. */
-.scorecard .switch { margin-block: -0.6rem }
+.scorecard .switch { justify-self: start; margin-block: -0.6rem }
 .forecast strong { color: var(--ink) }
 .total { color: var(--brass); font: 500 3.5rem / 1 var(--font-heading) }
 .marks { margin: 0; padding: 0; list-style: none }
