@@ -240,8 +240,14 @@ i.of-rock, .of-rock::before { background: var(--rock) }
 .logbook .entry-total { color: var(--brass); font-size: 1.15rem; font-weight: 600 }
 .beach-entry { display: grid; justify-items: start; gap: 0.35rem }
 .beach-entry :is(button, p) { font-family: var(--font-sans) }
-.pair { display: flex; gap: 0.5rem }
-.pair canvas { flex: none; width: 7rem; max-width: none }
+
+/* The pictures shrink to whatever room the figures leave them. */
+.pair { display: grid; grid-template-columns: repeat(2, minmax(0, var(--picture))); gap: 0.5rem; --picture: 7rem }
+
+/* Beside the summary, the table can be as narrow as 36rem. */
+@media (width > 62rem) {
+  .logbook :is(th, td):not(:first-child) { padding-inline-start: 0 }
+}
 
 /* On a tablet, the panel goes under the samples. */
 
@@ -291,7 +297,7 @@ i.of-rock, .of-rock::before { background: var(--rock) }
   .dials { gap: 0.35rem }
   .dial { gap: 0 }
   .toolbar { gap: 0.75rem }
-  .pair canvas { width: 5.5rem }
+  .pair { --picture: 5.5rem }
   .beach-entry { grid-template-columns: 1fr auto; align-items: center; width: 100%; row-gap: 0 }
 
   :is(.stage-arriving, .stage-looking) :is(.sample.mix, .dials),

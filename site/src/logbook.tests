@@ -209,3 +209,39 @@ test "a best try lasts to the logbook, and is gone when a later walk comes to a 
   expect tab.is_visible("Turtle Notch") and tab.is_visible("Practice")
   expect tab.count(css(".practiced")) == 0
 }
+
+// A short window has a narrower page. The layout changes at 769 and at 993.
+test "every row's figures, headings, pictures and button show without scrolling sideways" {
+  set_time_limit(120s)
+  tab = open_game()
+  _ = amble(tab, 5)
+  headings: List<Text> = ["Size", "Variety", "Roundness", "Ingredients", "Score"]
+  for width in [320, 390, 768, 769, 844, 993, 1024, 1100, 1280, 1920] {
+    for height in [390, 768] {
+      tab.resize(width, height)
+      expect not tab.overflows_horizontally(css("html, .logbook, .logbook td"))
+      expect tab.texts(css(".logbook tbody tr"))[0] == "Turtle Notch Practice 34 23 23 67 36"
+
+      // Up to 768, each row is a card, whose cells draw their own headings.
+      if width > 768 {
+        expect tab.texts(css(".logbook thead th"))[2..] == headings
+        expect not tab.overflows_horizontally(css(".logbook th"))
+      } else {
+        for i, heading in headings {
+          cell = css(".logbook tbody tr:first-child > :nth-child({i + 3})")
+          expect tab.attribute(cell, "data-label") == heading
+        }
+      }
+
+      book = tab.bounding_box(css(".logbook"))
+      parts = tab.bounding_boxes(css(".logbook tbody :is(tr > *, canvas, button)"))
+      expect parts.size == 5 * (7 + 2 + 1)
+      expect parts.all(
+        part => book.x <= part.x and part.x + part.width <= book.x + book.width + 0.5
+      )
+      expect tab.bounding_boxes(css(".logbook canvas")).all(picture => {
+        picture.width >= 72.0 and (picture.width - picture.height).abs() < 0.5
+      })
+    }
+  }
+}
