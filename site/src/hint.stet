@@ -26,6 +26,11 @@ pub fn hint_for(beach: Recipe, seen: Texture, dials: Recipe, made: Texture) -> H
     }
   }
 
+  // It passes over an ingredient whose dial is already right.
+  claim if result is some(:trade(more, less)) {
+    every named in [more, less] { dials.blend.share(named) != beach.blend.share(named) }
+  }
+
   score = compare(seen, made)
   if score.total() == 100 { return none }
   match score.weakest() {

@@ -233,6 +233,25 @@ fn Walk.arrive(edit self, take visits: List<Visit>, keeps_coarse: Bool) {
   self = Walk { rng, milestone: @milestone + 1, beach, sample, dials: middling, mix, visits }
 }
 
+// Keeping coarse changes only the size of a beach that's too fine, and not a grain of any other.
+pub proof fn keeping_coarse_changes_no_more(walk: Walk) {
+  claim if moved_on(walk, false) returns usual and moved_on(walk, true) returns kept {
+    if usual.stage == :arriving and is_too_fine(walk.beach, usual.beach) {
+      kept.beach == Recipe { ..usual.beach, size: kept.beach.size }
+        and kept.beach_name() == usual.beach_name()
+    } else {
+      identical(kept, usual)
+    }
+  }
+}
+
+// Only the lemma above calls this.
+fn moved_on(take walk: Walk, keeps_coarse: Bool) -> Walk {
+  var moved = walk
+  moved.move_on(keeps_coarse: keeps_coarse)
+  moved
+}
+
 // The sum of the beaches' scores so far.
 pub fn Walk.total(self) -> Int { @visits.sum(visit => visit.score().total()) }
 
