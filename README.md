@@ -8,7 +8,8 @@ dial pours new grains, so there's nothing to copy but the feel of the whole.
 Both pinches then run through sieves into columns, by size, roundness or ingredient. The columns can
 be piled by bulk, as the eye weighs them, or by count, as the score does, and two notes say whether
 big or bright grains may have misled you. Five beaches make a walk, and you can practice at any of
-them once it's sieved, with its pinch beside yours.
+them once it's sieved, with its pinch beside yours. If fine sand is hard to see, a switch keeps
+the walk to coarser beaches.
 
     stet run --watch       # serves it at http://127.0.0.1:8080
     stet test --scripts    # the page tests need Chromium, and the scripts Python too
@@ -117,6 +118,7 @@ grains that are drawn, and never from the dials.
   shown. That's tried in nine windows, from 568 by 320 up, as a phone is turned, and as its address
   bar slides away. Other tests try nine windows for the columns and the score, ten for the Score
   button's lane, and fourteen for the mix, as the dials are tabbed through and the page is scrolled.
+- Only tested: that the logbook fits without scrolling sideways, at ten widths from 320 to 1920.
 - Only tested: that every picture comes back after the browser has wiped its canvases, as it does
   when its graphics process restarts.
 
@@ -146,9 +148,18 @@ walk, including any that's added later.
 
 **The next beach varies most in the property that was matched worst.**
 - Proved: on moving to the next beach, or to the next walk, the property that lost the most points
-  moves at least 7 notches, and each of the others moves 1 to 4. A tie goes to the first dial.
+  moves at least 7 notches, and each of the others moves 1 to 4. A tie goes to the first dial. That
+  holds when keeping to coarser sand too.
 - Only tested: the counting of notches between two recipes, which that proof takes as given, and that
   the leap is also the largest change when the two beaches' grains are measured.
+
+**With the switch on, no beach is too fine, and with it off, nothing has changed.**
+- Proved: moving on with it on, to the next beach or the next walk, never comes to a beach that's too
+  fine. One that would have been keeps its name, variety, roundness and ingredients. Otherwise the walk
+  is just as it would be with the switch off for that press, down to each grain and its place.
+- Only tested: that walks with it off are as they were before there was a switch, for ten beaches from
+  each of five seeds, and that every size that's allowed does come up.
+- Only tested: where the switch is shown, how long it stays set, and that both buttons pass it on.
 
 **The notes say whether big or bright grains may have misled the player.** They go by each grain's
 circle and a rough brightness for each ingredient, so they can say that a mix leans toward a lure, but
@@ -184,7 +195,8 @@ not why.
 **A notch turned as a hint says brings that dial nearer to the beach's.**
 - Proved: there's a hint just when a try is short of 100. It's about the property that was matched
   worst, and points the way that the grains do. It names the ingredients that are furthest short and
-  furthest over, unless the dial doesn't have that one short, or over.
+  furthest over, unless the dial doesn't have that one short, or over. It never names one whose dial
+  is already right.
 - Proved: a hint on ingredients can be followed, and a notch of it gets nearer to the beach's blend.
 - Only tested: that a hint on size, variety or roundness gets nearer, and that the beach's own blend is
   never what's matched worst, which would be an error. The tests try every pair of settings of size
