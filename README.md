@@ -19,8 +19,9 @@ Stet's pages are experimental, and this one has been tried only in Chromium, and
 
 ## Rules that the brief doesn't give
 
-- **"Matched worst"** means on the beach just played, and not on average. A tie goes to the dial that
-  comes first. The rule carries on from the end of one walk to the start of the next.
+- **"Matched worst"** means on the beach just played, and not on average. Of two properties that both
+  score 0, it's the one that's further out. A tie goes to the dial that comes first. The rule carries on
+  from the end of one walk to the start of the next.
 - **"Varies most"** means from the beach before. That property moves at least 7 of its dial's 20
   notches, and each of the others moves 1 to 4.
 - **The score** is the average of the four properties' points. Each falls evenly from 100 to nothing,
@@ -95,9 +96,10 @@ Stet's pages are experimental, and this one has been tried only in Chromium, and
 
 ## The rules, and how they're kept
 
-The proofs are about the rules' files, and about calls that return, so none says that the page never
-stops with an error. None says what a view or a canvas shows. That the page keeps one walk, passes each
-click on to it, and shows its grains and its figures is only tested, mostly from one seed.
+The proofs cover the game's rules, and not the page around them. None says what's on the screen, or that
+the page never stops with an error. It's only tested, mostly from one seed, that the page keeps one walk,
+passes each click on to it, and shows its grains and figures. No test drags a dial by touch. The known
+bugs are in REVIEWS.md.
 
 **Scoring uses the grains that are visible.** The score is worked out from the same two lists of
 grains that are drawn, and never from the dials.
@@ -147,9 +149,9 @@ walk, including any that's added later.
   and that each notch changes the grains as its dial says.
 
 **The next beach varies most in the property that was matched worst.**
-- Proved: on moving to the next beach, or to the next walk, the property that lost the most points
-  moves at least 7 notches, and each of the others moves 1 to 4. A tie goes to the first dial. That
-  holds when keeping to coarser sand too.
+- Proved: on moving to the next beach, or to the next walk, the property that was matched worst
+  moves at least 7 notches, and each of the others moves 1 to 4. That holds when keeping to coarser sand
+  too. "Matched worst" is as given above, with its rules for ties and for scores of 0.
 - Only tested: the counting of notches between two recipes, which that proof takes as given, and that
   the leap is also the largest change when the two beaches' grains are measured.
 
@@ -168,23 +170,24 @@ not why.
 - Proved: if shell or coral stood out, and the mix has 8 or more points too much of it, the verdict on
   bright grains is "may have fooled you".
 - Proved: both verdicts, and the choice of shell or coral, follow the rules above. The grains that
-  are picked out for an ingredient are just those that are made of it.
+  are picked out for an ingredient are just those that are made of it. A verdict covers only the
+  ingredient that was chosen, so "No bright grains stood out" can be said of shell when coral did.
 - Only tested: finding the widest tenth and its shares, which decide whether there were giants; each
   ingredient's brightness; the words and figures that a verdict is shown in; and what Show lights.
 
 **Practice never changes the walk.**
-- Proved: only moving on can change a walk whose beach is sieved. The compiler checks that only the
-  walk's score card and the logbook's summary can move on, and that only sieving a beach of the walk
-  saves anything. Practice has its own copy of the two pinches, and its own random numbers.
-- Only tested: that practice shows neither of those, that the next beach and the next walk start with
-  the same grains as without it, and that Back shows the samples as they were.
+- Proved: once a beach is sieved, no move but moving on changes the walk.
+- Checked by the compiler: only the walk's score card and the logbook's summary can move on, and only
+  sieving a beach of the walk saves anything.
+- Only tested: that practice shows neither that card nor that summary, and never swaps the walk for
+  another. So it's only tested that the next beach and the next walk start with the same grains as
+  without practice, and that Back shows the samples as they were.
 
 **A try is scored from the two pinches on show.**
 - Proved: practice opens with the pinches and dials of the visit that it's given. The beach's pinch
   never changes, and the mix changes only when the dials are set, which a checked try refuses.
 - Proved: a try's score compares those two pinches by the walk's rules, and the beach's recipe scores
-  100. Each check adds that score to the run, which keeps the last six. The columns and the notes come
-  from the functions that are proved above.
+  100. Each check adds that score to the run, which keeps the last six.
 - Proved: a beach's best is raised just when a checked try beats both it and the score that counted,
   and recording a try never lowers or loses one.
 - Only tested: that each Practice button opens its own beach, that those pinches are the ones that are
@@ -194,10 +197,11 @@ not why.
 
 **A notch turned as a hint says brings that dial nearer to the beach's.**
 - Proved: there's a hint just when a try is short of 100. It's about the property that was matched
-  worst, and points the way that the grains do. It names the ingredients that are furthest short and
-  furthest over, unless the dial doesn't have that one short, or over. It never names one whose dial
-  is already right.
-- Proved: a hint on ingredients can be followed, and a notch of it gets nearer to the beach's blend.
+  worst, and points the way that the grains do.
+- Proved: a hint on ingredients names the one that's furthest short and the one that's furthest over,
+  wherever the dial agrees with the grains. It never names one whose dial is already right.
+- Proved: trading a notch of one for the other, as that hint says, is possible and gets nearer to the
+  beach's blend. Between coral and rock, that takes a notch of both thumbs, and one alone may not help.
 - Only tested: that a hint on size, variety or roundness gets nearer, and that the beach's own blend is
   never what's matched worst, which would be an error. The tests try every pair of settings of size
   and variety, every pair of roundnesses, and every blend. A hint's wording is only tested too.
