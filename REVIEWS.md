@@ -51,3 +51,50 @@ Played the built site in Chromium, by mouse, keys and emulated touch. No real ph
 - 8,820 layouts of every size and variety. Two needed another shake, so giving up after 20 is remote.
 - Slips planted in a copy. `stet prove` refuses practice that saves or moves on, but passes practice
   that replaces the whole walk, so README.md now lists that as only tested.
+
+## 2027-01-09, a second review, of eace377
+
+Played the built site in Chromium, looking where the review above didn't. No real phone or other browser
+was tried. The code is the same, so that review's two bugs still stand.
+
+### Bugs, worst first
+
+**1. In some windows with a scroll bar, the beach and the mix are magnified differently, by up to a notch
+of size or a little more.**
+- Input: `/?seed=7` at 683 by 625, which is half of a small laptop's screen, in desktop Chromium with a
+  scroll bar that takes up room. Take the look, and then mix grains that are as wide on the screen as the
+  beach's were. That's size 15, with variety 3, roundness 3, coral 20% and shell 45%. Sieve.
+- Right: both loupes are one size, so that grains that look the same score 100. README.md has the pinch
+  shown "at the size that the mix is shown", and size is judged by eye.
+- Seen: the beach's loupe is 316 px wide during the look, and the mix's is 331 px, which is 4.7% more. A
+  notch is 4.9%. Grain size gets 90 and the beach 97, and the forecast says that size was matched worst.
+- It goes the other way too. At 600 by 450 the beach is 275 px and the mix 260, so it's size 17 that looks
+  right, and that also gets 90. The gap is 6.8% at 560 by 450, 3.3% at 500 by 970, and 1.7% at 960 by 945.
+- It showed in 21 of 467 windows, on both looks. All were under 1,000 px wide, and had a scroll bar during
+  just one of the look and the mixing. No emulated phone or tablet had it, and no full-width laptop.
+
+### For the owner to decide
+
+- **A slow second tap can throw away a card or the logbook.** A true double tap is dropped, but one that
+  comes over half a second later lands on the new button. At 390 by 664, "Next beach" appears just where
+  the right half of "Skip to the score" was, and the beach's notches are never shown again. At 820 by 1106
+  and 834 by 1112, after skipping to the fifth score, "Walk on" appears just where "Open the logbook" was.
+  That ends the walk and its practice for good, though the best is saved.
+- **In forced colors, as in Windows' contrast themes, the card has no gauges or blend bars.** So nothing
+  shows where the dials should have been. The dials also lose their tracks and notches, and Ingredients its
+  colored bar. The sand, the thumbs and the figures remain, and README.md promises nothing here.
+
+### Tried, and found right
+
+- The seven cases of "Let me keep to coarser sand": their notches, counts and scores, the same pixels where
+  a beach mustn't change, and no sideways scrolling in the logbook.
+- In those 467 windows, the whole pinch was on the screen for both looks and for mixing, so were the beach's
+  columns after sieving, and nothing spilled sideways. Nor did it in four desktop windows with larger type.
+- A separate model of the scoop, for every pair of sizes and varieties. A hint on either always leads nearer,
+  and the right blend is never what's matched worst. It loses 6 points at most when the rest is close.
+- Clicks on the blend's track, Home, End, Page Up and Page Down, and a click on it during a look. The thumbs
+  and their labels always agreed. Looks, sieving, and practice from the logbook and back, by keys alone.
+- 75 visits to practice, and then 40 beaches. The script heap stayed under 5 MB, and no drawing loop was
+  left running.
+- The finest sand, with the processor slowed four times. No frame took half a second.
+- Leaving the site during practice and coming back by the browser's Back, which keeps it, and `/index.html`.
