@@ -1,4 +1,4 @@
-import test_tabs { BrowserTab, TestColor, open_tab, wait }
+import test_tabs { BrowserTab, TestColor, css, open_blank_tab, open_tab, wait }
 import ./recipe { Blend, Recipe }
 import ./walk { Walk }
 
@@ -80,4 +80,37 @@ pub fn colors_in(tab: BrowserTab, picture: Str) -> List<TestColor> {
 pub fn shows_sand(tab: BrowserTab, picture: Str) -> Bool {
   wait(1s)
   colors_in(tab, picture).any(is_warm)
+}
+
+// Opens the page on a touch screen, with reduced motion so that a new pinch is painted at once.
+pub fn open_by_touch(width: Int, height: Int) -> BrowserTab {
+  tab = open_blank_tab()
+  tab.add_touch_screen()
+  tab.resize(width, height)
+  tab.set_reduced_motion(true)
+  tab.set_frame_rate(5)
+  tab.visit("/?seed={seed}")
+  tab
+}
+
+pub fn notches(tab: BrowserTab) -> List<Text> {
+  ["Grain size", "Variety", "Roundness", "Where coral ends", "Where rock begins"].map(
+    dial => tab.value(dial)
+  )
+}
+
+// How far down the page is scrolled.
+pub fn scrolled(tab: BrowserTab) -> F64 { -tab.bounding_box(css("html")).y }
+
+// Puts a finger on a point of the window, slides it by each of these moves, and lifts it.
+pub fn stroke(tab: BrowserTab, from: (F64, F64), moves: [(F64, F64)]) {
+  var x = from.0, y = from.1
+  tab.finger_down(css("html"), x, y + scrolled(tab))
+  for (right, down) in moves {
+    x += right
+    y += down
+    tab.finger_move(css("html"), x, y + scrolled(tab))
+  }
+
+  tab.finger_up()
 }

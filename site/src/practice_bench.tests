@@ -1,7 +1,7 @@
 import test_tabs { BrowserTab, TestColor, css, role, wait }
 import ./canvas_helpers { expect_grains, expect_loupe_of, in_loupe }
 import ./helpers {
-  check_try, colors_in, follow_dials, glimpse, mix_and_sieve, open_game, seed, set_dials,
+  check_try, colors_in, follow_dials, glimpse, mix_and_sieve, notches, open_game, seed, set_dials,
   sieve_untouched, turtle_notch,
 }
 import ./pinch { Pinch }
@@ -9,12 +9,6 @@ import ./recipe { Blend, Recipe, middling }
 import ./walk { Walk }
 
 with test_tabs
-
-fn notches(tab: BrowserTab) -> List<Text> {
-  ["Grain size", "Variety", "Roundness", "Where coral ends", "Where rock begins"].map(
-    dial => tab.value(dial)
-  )
-}
 
 fn expect_in_loupe(tab: BrowserTab, side: Str, pinch: Pinch) {
   wait(1.2s)
