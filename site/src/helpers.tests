@@ -93,11 +93,11 @@ pub fn open_by_touch(width: Int, height: Int) -> BrowserTab {
   tab
 }
 
-pub fn notches(tab: BrowserTab) -> List<Text> {
-  ["Grain size", "Variety", "Roundness", "Where coral ends", "Where rock begins"].map(
-    dial => tab.value(dial)
-  )
-}
+pub const sliders: List<Text> = [
+  "Grain size", "Variety", "Roundness", "Where coral ends", "Where rock begins",
+]
+
+pub fn notches(tab: BrowserTab) -> List<Text> { sliders.map(slider => tab.value(slider)) }
 
 // How far down the page is scrolled.
 pub fn scrolled(tab: BrowserTab) -> F64 { -tab.bounding_box(css("html")).y }
