@@ -41,6 +41,10 @@ Stet's pages are experimental, and this one has been tried only in Chromium, and
   coral if the beach has coral and no shell, or if coral may have fooled the player and shell didn't.
   Otherwise it's about shell. Show lights that ingredient in both samples.
 - There's one more look, of four seconds, at each beach, and a switch turns the timer off.
+- **A touch on a dial is judged once, when it's first over 15 pixels from where it landed.** If it has
+  gone further sideways than up or down, it's a drag, which turns that dial and doesn't scroll. Otherwise
+  it's a swipe, which only scrolls, and so is any touch that the browser has already taken for a scroll.
+  One that's lifted before either is a tap, and sets the dial as it lifts.
 - A look scrolls the whole loupe and its timer into view, and the loupe is never taller than the
   window. A phone shows one loupe at a time until they're sieved, and so does a short, wide window.
 - The whole mix is on the screen whichever dial has the focus, and however it got there. So a window
@@ -98,8 +102,7 @@ Stet's pages are experimental, and this one has been tried only in Chromium, and
 
 The proofs cover the game's rules, and not the page around them. None says what's on the screen, or that
 the page never stops with an error. It's only tested, mostly from one seed, that the page keeps one walk,
-passes each click on to it, and shows its grains and figures. No test drags a dial by touch. The known
-bugs are in REVIEWS.md.
+passes each click on to it, and shows its grains and figures. The known bugs are in REVIEWS.md.
 
 **Scoring uses the grains that are visible.** The score is worked out from the same two lists of
 grains that are drawn, and never from the dials.
@@ -123,6 +126,10 @@ grains that are drawn, and never from the dials.
 - Only tested: that the logbook fits without scrolling sideways, at ten widths from 320 to 1920.
 - Only tested: that every picture comes back after the browser has wiped its canvases, as it does
   when its graphics process restarts.
+
+**A touch changes only the dial that's tapped or dragged sideways, and scrolling never changes the mix.**
+- Only tested: swipes that wobble, slant and wander, from the thumb and track of every dial, in the walk
+  and in practice. So are taps, drags, an interrupted touch and two fingers, all by emulated touch.
 
 **A beach is seen, mixed and logged once.** These are proved of each public method that changes a
 walk, including any that's added later.
@@ -218,7 +225,7 @@ It's all in site/src.
 | Rules | `recipe`, `grain`, `scoop`, `packing`, `pinch`, `texture`, `score`, `sieve`, `lures`, `coast`, `walk`, `practice`, `hint` |
 | Geometry | `outline`, `layout`, `piles`, `scene` |
 | Painting | `grain_art`, `sprites`, `scenery`, `water`, `picture`, `wipes` |
-| State and views | `game`, `practicing`, `app`, `samples`, `workbench`, `dials`, `field_guide`, `sorting`, `findings`, `scorecard`, `logbook`, `practice_bench`, `try_card` |
+| State and views | `game`, `practicing`, `app`, `samples`, `workbench`, `dials`, `fingers`, `field_guide`, `sorting`, `findings`, `scorecard`, `logbook`, `practice_bench`, `try_card` |
 
 The page tests share helpers.tests, which plays the game, and canvas_helpers.tests, which reads sand
 back from a canvas. The scripts in site/test drive the built site in Chromium, for the wiped canvases,

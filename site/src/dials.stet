@@ -1,4 +1,6 @@
+import browser
 import widgets/range_slider { Range }
+import ./fingers
 import ./game
 import ./recipe { Blend, Mineral, Notch, Property, Recipe, top_notch }
 
@@ -6,7 +8,12 @@ pub view Dials(on.turn: Recipe) {
   // A parameter would be out of date for the second of two dials that are turned at once.
   live dials = game.dials
 
-  <fieldset class="dials" aria-label="Dials" disabled={game.stage == :looking}>
+  <fieldset
+    class="dials"
+    aria-label="Dials"
+    disabled={game.stage == :looking}
+    on.mount={fingers.watch(element)}
+  >
     <Dial
       property={:size}
       notch={@dials.size}
