@@ -171,3 +171,26 @@ test "two fingers on two dials are judged apart" {
   tab.finger_up()
   expect notches(tab) == ["0", "3", "20", "4", "13"]
 }
+
+fn open_practice(width: Int, height: Int) -> BrowserTab {
+  tab = open_by_touch(width, height)
+  glimpse(tab)
+  for button in ["Sieve both", "Practice"] { tab.tap(button) }
+
+  tab
+}
+
+test "at the foot of practice, a thumb that's dragged stays under the finger for the next drag" {
+  set_time_limit(120s)
+  (width, height) = each((844, 340), (780, 280), (667, 375), (320, 454))
+  tab = open_practice(width, height)
+  tab.scroll_by(css("#picture-mix"), 0.0, 5000.0)
+  foot = scrolled(tab)
+  (x, y) = place_of(tab, "Where rock begins", 13)
+  stroke(tab, (x, y), [(30.0, 0.0)])
+  further = notch_of(tab, "Where rock begins")
+  expect scrolled(tab) == foot and further > 13
+  stroke(tab, (x + 30.0, y), [(-20.0, 0.0)])
+  expect scrolled(tab) == foot and notch_of(tab, "Where rock begins") < further
+  expect notches(tab)[..4] == ["10", "10", "10", "7"]
+}
