@@ -194,3 +194,30 @@ test "at the foot of practice, a thumb that's dragged stays under the finger for
   expect scrolled(tab) == foot and notch_of(tab, "Where rock begins") < further
   expect notches(tab)[..4] == ["10", "10", "10", "7"]
 }
+
+test "in practice, the page stays still for any dial that's in view, however near the edge it is" {
+  set_time_limit(120s)
+  (width, height) = each((844, 340), (780, 280), (320, 454))
+  tab = open_practice(width, height)
+
+  // Held upright, the dials slide behind the pinches.
+  ceiling = if width < height { tab.bounding_box(css(".tray")).height } else { 0.0 }
+  for slider in sliders {
+    for (top, is_drag) in [(ceiling + 1.0, true), (F64(height) - 29.0, false)] {
+      tab.scroll_by(css("#picture-mix"), 0.0, tab.bounding_box(slider).y - top)
+      (before, notch) = (scrolled(tab), notch_of(tab, slider))
+      target = if is_drag { notch - 2 } else { notch + 2 }
+      (from, to) = (place_of(tab, slider, notch), place_of(tab, slider, target))
+      if is_drag { stroke(tab, from, [(to.0 - from.0, 0.0)]) } else { stroke(tab, to, []) }
+      expect notch_of(tab, slider) == target and scrolled(tab) == before
+    }
+  }
+}
+
+test "in practice, a half hidden dial that's touched comes into view, and stays under the finger" {
+  tab = open_practice(844, 340)
+  tab.scroll_by(css("#picture-mix"), 0.0, tab.bounding_box("Where coral ends").y - 326.0)
+  stroke(tab, (place_of(tab, "Where coral ends", 2).0, 338.0), [])
+  expect tab.value("Where coral ends") == "2"
+  expect (tab.bounding_box("Where coral ends").y + 28.0 - 340.0).abs() < 1.0
+}
