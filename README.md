@@ -84,6 +84,8 @@ Stet's pages are experimental, and this one has been tried only in Chromium, and
 - It always opens with the two pinches that were scored, and the dials where they were sieved. There's
   no wave or timer. While mixing there are no points or hints, so the stepping stones are put away.
 - Whichever dial has the focus, it and both whole pinches are on the screen, at one size.
+- **The page stays still while a finger turns a dial that's in view.** One that's half hidden is brought
+  just into view, and so stays under the finger.
 - "Check this try" sieves and scores **the two pinches on show**, as the walk does, and starts from the
   size columns, piled by bulk. "Adjust" goes back to that try's grains and dials.
 - A try's card has its score and verdict, the last six tries since practice was opened, and each
@@ -201,6 +203,7 @@ not why.
   drawn and sieved, the changes in points, and that the bests are kept until a new walk and no longer.
 - Only tested: that a dial, its ring and both pinches are on the screen, in fifteen windows and as a
   phone is turned. Scrolling by hand can hide the dial, though not the pinches, until it's next turned.
+- Only tested: that the page stays still for a finger, on each dial at both edges of three short windows.
 
 **A notch turned as a hint says brings that dial nearer to the beach's.**
 - Proved: there's a hint just when a try is short of 100. It's about the property that was matched

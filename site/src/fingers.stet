@@ -30,6 +30,8 @@ pub fn watch(dials: HTMLElement) {
   dials.on_input(event => hold_back(event), capture: true)
 }
 
+pub fn are_on(slider: Element) -> Bool { @fingers.any((_, finger) => finger.slider == slider) }
+
 fn land(touch: Touch) {
   slider = touch.target.as<HTMLInputElement>() else return
   @fingers[touch.identifier] =

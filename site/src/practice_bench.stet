@@ -1,6 +1,7 @@
 // The way into practice and out of it, and the panel beside the samples while a try is mixed.
 import browser
 import ./dials { Dials }
+import ./fingers
 import ./practicing
 import ./walk { Visit }
 
@@ -40,15 +41,15 @@ pub view PracticeBench() {
     loop {
       width = Window.size().0
       await Window.wait_for(["resize"])
-      if Window.size().0 != width { uncover_dial() }
+      if Window.size().0 != width { uncover_focused_dial() }
     }
   }
 
   <section
     class="panel"
     aria-label="Workbench"
-    on.focusin={uncover_dial()}
-    on.input={uncover_dial()}
+    on.focusin={uncover_focused_dial()}
+    on.input={if browser.event_of(event.handle)?.target_element is some(dial) { uncover(dial) }}
   >
     <Dials on.turn={practicing.set_dials(value)}/>
     <div class="actions">
@@ -57,13 +58,18 @@ pub view PracticeBench() {
   </section>
 }
 
+fn uncover_focused_dial() { uncover(document.query_selector(".dials :focus") else return) }
+
 // The browser only scrolls to a dial that's tabbed to, and not to one that's pressed while it's
 // half hidden, or turned after it has been scrolled away.
-fn uncover_dial() {
-  dial = (document.query_selector(".dials :focus") else return).get_bounding_client_rect()
+fn uncover(slider: Element) {
+  dial = slider.get_bounding_client_rect()
   tray = (document.query_selector(".tray") else return).get_bounding_client_rect()
   ceiling = if dial.left < tray.right { tray.bottom } else { 0.0 }
-  hidden_above = max(ceiling - (dial.top - ring_room), 0.0)
-  hidden_below = max(dial.bottom + ring_room - F64(window.inner_height), 0.0)
+
+  // Making room for a ring would move a dial that's in view from under a finger.
+  room = if fingers.are_on(slider) { 0.0 } else { ring_room }
+  hidden_above = max(ceiling - (dial.top - room), 0.0)
+  hidden_below = max(dial.bottom + room - F64(window.inner_height), 0.0)
   window.scroll_by(0, hidden_below - hidden_above)
 }
