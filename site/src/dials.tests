@@ -221,3 +221,14 @@ test "in practice, a half hidden dial that's touched comes into view, and stays 
   expect tab.value("Where coral ends") == "2"
   expect (tab.bounding_box("Where coral ends").y + 28.0 - 340.0).abs() < 1.0
 }
+
+test "a finger can drag the blend to all coral" {
+  tab = open_by_touch(390, 844)
+  glimpse(tab)
+  for (thumb, notch) in [("Where rock begins", 13), ("Where coral ends", 7)] {
+    from = place_of(tab, thumb, notch)
+    stroke(tab, from, [(385.0 - from.0, 0.0)])
+  }
+
+  expect tab.texts(css(".swatch")) == ["Coral 100%", "Shell 0%", "Rock 0%"]
+}
