@@ -232,3 +232,29 @@ test "a finger can drag the blend to all coral" {
 
   expect tab.texts(css(".swatch")) == ["Coral 100%", "Shell 0%", "Rock 0%"]
 }
+
+test "whichever slider has the focus, one quick drag takes a thumb to the other, or to its end" {
+  set_time_limit(120s)
+  focused = each("Grain size", "Where coral ends", "Where rock begins")
+  tab = open_by_touch(390, 844)
+  glimpse(tab)
+  for (thumb, to, cuts) in [
+    ("Where coral ends", 385.0, (13, 13)),
+    ("Where coral ends", 5.0, (0, 13)),
+    ("Where rock begins", 5.0, (0, 0)),
+    ("Where rock begins", 385.0, (0, 20)),
+  ] {
+    tab.focus(focused)
+    from = place_of(tab, thumb, notch_of(tab, thumb))
+    stroke(tab, from, [(to - from.0, 0.0)])
+    expect (notch_of(tab, "Where coral ends"), notch_of(tab, "Where rock begins")) == cuts
+  }
+}
+
+test "a tap between the blend's thumbs moves the nearer one, whichever was dragged last" {
+  tab = open_by_touch(390, 844)
+  glimpse(tab)
+  stroke(tab, place_of(tab, "Where coral ends", 7), [(-120.0, 0.0)])
+  stroke(tab, place_of(tab, "Where rock begins", 10), [])
+  expect notches(tab)[3..] == ["0", "10"]
+}
