@@ -155,7 +155,8 @@ walk, including any that's added later.
 - Proved: from the start of any beach of any walk, the player can look, set the dials to that beach's
   recipe and sieve it. The score is then 100, however the grains fall.
 - Only tested: that the sliders on the page reach both ends of each dial and pass on their settings,
-  and that each notch changes the grains as its dial says.
+  that a finger can bring the blend's thumbs together, and that each notch changes the grains as its
+  dial says.
 
 **The next beach varies most in the property that was matched worst.**
 - Proved: on moving to the next beach, or to the next walk, the property that was matched worst

@@ -18,6 +18,10 @@ data Finger {
   gesture: Gesture = :tap,
 }
 
+// A thumb of the blend can only go all the way to the other while it has the focus, which a finger
+// doesn't give it. It's given up afterward, or every tap between the two would go to that thumb.
+fn Finger.is_dragging_blend(self) -> Bool { @gesture == :drag and @slider.matches(".blend input") }
+
 // The fingers that are on a slider, by the browser's number for each.
 var fingers = Map<Int, Finger>()
 
@@ -43,6 +47,7 @@ fn slide(touch: Touch) {
   (across, down) = (touch.client_x - finger.x, touch.client_y - finger.y)
   if finger.gesture != :tap or across.hypot(down) <= tap_radius { return }
   finger.gesture = if across.abs() > down.abs() { :drag } else { :swipe }
+  if finger.is_dragging_blend() { finger.slider.focus(prevent_scroll: true) }
 }
 
 // A phone may start to scroll before a finger has left the tap's radius.
@@ -73,4 +78,7 @@ action lift(id: Int) {
   forget(id)
 }
 
-fn forget(id: Int) { _ = @fingers.swap_remove(id) }
+fn forget(id: Int) {
+  finger = @fingers.swap_remove(id) else return
+  if finger.is_dragging_blend() { finger.slider.blur() }
+}
