@@ -20,24 +20,20 @@ def set_bar(tab, width, height, is_shown):
     tab.wait_for_frames()
 
 
-def loupe_width(tab, side):
-    return tab.run(f"document.getElementById('picture-{side}').getBoundingClientRect().width")
-
-
 with open_tab() as tab:
     tab.start_game()
     tab.click("Let the wave draw back")
     seen_at = {}
     for window in WINDOWS:
         set_bar(tab, *window, is_shown=True)
-        seen_at[window] = loupe_width(tab, "beach")
+        seen_at[window] = tab.loupe("beach")["width"]
 
     tab.click("Seen enough")
     wrong = []
     for window in WINDOWS:
         for is_shown in [True, False]:
             set_bar(tab, *window, is_shown)
-            mixed_at = loupe_width(tab, "mix")
+            mixed_at = tab.loupe("mix")["width"]
             if not mixed_at == seen_at[window] > 0:
                 wrong.append(f"{window}: seen {seen_at[window]} px wide, and mixed {mixed_at}")
 

@@ -60,16 +60,20 @@ class Tab:
             .find(control => control.textContent.trim() == {json.dumps(label)}).click()""")
         self.wait_for_frames()
 
+    def loupe(self, side):
+        return self.run(f"document.getElementById('picture-{side}').getBoundingClientRect().toJSON()")
+
     def press(self, key):
         code = {"Tab": 9, "End": 35, "Home": 36}[key]
         for kind in ["keyDown", "keyUp"]:
             self.call("Input.dispatchKeyEvent", type=kind, key=key, windowsVirtualKeyCode=code)
         self.wait_for_frames()
 
-    def resize(self, width, height):
+    def resize(self, width, height, is_mobile=True):
+        """A desktop's scroll bar takes up room, and a phone's doesn't."""
         self.call(
             "Emulation.setDeviceMetricsOverride",
-            width=width, height=height, deviceScaleFactor=1, mobile=True,
+            width=width, height=height, deviceScaleFactor=1, mobile=is_mobile,
         )
 
 
