@@ -47,6 +47,8 @@ Stet's pages are experimental, and this one has been tried only in Chromium, and
   One that's lifted before either is a tap, and sets the dial as it lifts.
 - A look scrolls the whole loupe and its timer into view, and the loupe is never taller than the
   window. A phone shows one loupe at a time until they're sieved, and so does a short, wide window.
+- **In any one window, both looks and the mixing show the loupe at one width.** So a scroll bar that
+  takes up room is always there, even when there's nothing to scroll.
 - The whole mix is on the screen whichever dial has the focus, and however it got there. So a window
   that shows one loupe at a time has no dials until the first look.
 - Sieving scrolls to the beach's columns. In a narrow window the score is below them, and the page
@@ -125,6 +127,8 @@ grains that are drawn, and never from the dials.
   shown. That's tried in nine windows, from 568 by 320 up, as a phone is turned, and as its address
   bar slides away. Other tests try nine windows for the columns and the score, ten for the Score
   button's lane, and fourteen for the mix, as the dials are tabbed through and the page is scrolled.
+- Only tested: that the loupe has one width for both looks and the mixing, in 120 windows from 320 by
+  300 up, each with a scroll bar that takes up room and without.
 - Only tested: that the logbook fits without scrolling sideways, at ten widths from 320 to 1920.
 - Only tested: that every picture comes back after the browser has wiped its canvases, as it does
   when its graphics process restarts.
@@ -233,7 +237,8 @@ It's all in site/src.
 
 The page tests share helpers.tests, which plays the game, and canvas_helpers.tests, which reads sand
 back from a canvas. The scripts in site/test drive the built site in Chromium, for the wiped canvases,
-the address bar, the focus ring and two dials turned at once, which a page test can't imitate or see.
+the address bar, the scroll bar, the focus ring and two dials turned at once, which a page test can't
+imitate or see.
 
 It uses Stet's look, its tabs, its two-thumbed slider and extra/data_table. The counts under the
 tubes are a plain list and not a data table, since they're labels that have to line up with a canvas.

@@ -39,6 +39,9 @@ canvas { display: block; width: 100%; aspect-ratio: 1 }
 /* The browser would otherwise scroll to keep up with whatever the notes push down as they appear. */
 html { overflow-anchor: none }
 
+/* A scroll bar that came and went would change the loupe's width between a look and the mixing. */
+html { overflow-y: scroll }
+
 .panel {
   display: grid;
   gap: 1rem;
