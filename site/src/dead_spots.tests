@@ -1,6 +1,6 @@
 // A second press where "Skip to the score" or "Open the logbook" just was.
 import test_tabs { BoundingBox, BrowserTab, css, wait }
-import ./helpers { glimpse, open_by_touch, stroke }
+import ./helpers { glimpse, open_by_touch, scrolled, stroke }
 
 with test_tabs
 
@@ -54,4 +54,74 @@ test "a slow second tap on Open the logbook doesn't end the walk, and keys work 
   for key in ["tab", "tab", "enter"] { tab.press(key) }
 
   expect tab.is_visible("Pandanus Bay")
+}
+
+fn press_at(tab: BrowserTab, point: (F64, F64), by_touch: Bool) {
+  if by_touch {
+    stroke(tab, point, [])
+    return
+  }
+
+  tab.point_at(css("html"), point.0, point.1 + scrolled(tab))
+  tab.pointer_down()
+  tab.pointer_up()
+}
+
+// All the words and controls on the page, where it's scrolled to, and what has the focus.
+fn state_of(tab: BrowserTab) -> (Text, F64, Text) {
+  (tab.screen(), scrolled(tab), tab.name_of(css(":focus")))
+}
+
+// Presses the button, and then its middle and corners until 1.45 seconds have passed.
+fn expect_nothing_more_from(tab: BrowserTab, button: Str, by_touch: Bool) {
+  // Any sooner, and Stet could drop this press as the second half of the one before.
+  wait(600ms)
+  tab.scroll_by(css("main"), 0.0, 5000.0)
+  tab.focus(button)
+  box = tab.bounding_box(button)
+  press_at(tab, point_in(box, 0.5, 0.5), by_touch)
+  wait(450ms)
+  expect not tab.is_visible(button)
+  before = state_of(tab)
+  for (across, down) in [(0.005, 0.05), (0.995, 0.05), (0.005, 0.95), (0.995, 0.95), (0.5, 0.5)] {
+    wait(200ms)
+    press_at(tab, point_in(box, across, down), by_touch)
+    expect state_of(tab) == before
+  }
+
+  wait(100ms)
+}
+
+test "for a second and a half, no press where either button was does anything, whatever is there" {
+  set_time_limit(120s)
+  (width, height, by_touch) =
+    each((390, 664, true), (820, 1106, true), (844, 340, false), (1280, 800, false))
+  tab = start_sieving(width, height, beach: 5)
+  expect_nothing_more_from(tab, "Skip to the score", by_touch)
+  for button in ["Practice", "Check this try"] { tab.click(button) }
+
+  expect_nothing_more_from(tab, "Skip to the score", by_touch)
+  tab.click("Back")
+  expect_nothing_more_from(tab, "Open the logbook", by_touch)
+}
+
+test "a press works at once beside the place, or after a key, and on it after a second and a half" {
+  set_time_limit(120s)
+  way = each("beside", "after a key", "later")
+  tab = start_sieving(390, 664)
+  tab.scroll_by(css("main"), 0.0, 5000.0)
+  skip = tab.bounding_box("Skip to the score")
+  spot = point_in(skip, 0.8, 0.8)
+  if way == "after a key" {
+    tab.press_in("Skip to the score", "enter")
+  } else {
+    stroke(tab, spot, [])
+  }
+
+  if way == "later" { wait(1.55s) }
+  if way == "beside" { tab.scroll_by(css("main"), 0.0, -20.0) }
+  target = if way == "beside" { (spot.0, skip.y + skip.height + 4.0) } else { spot }
+  expect is_at(tab, "Next beach", target)
+  press_at(tab, target, false)
+  expect tab.is_visible("Cowrie Cove")
 }
