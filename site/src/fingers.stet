@@ -38,8 +38,12 @@ pub fn are_on(slider: Element) -> Bool { @fingers.any((_, finger) => finger.slid
 
 fn land(touch: Touch) {
   slider = touch.target.as<HTMLInputElement>() else return
-  @fingers[touch.identifier] =
-    Finger { slider, x: touch.client_x, y: touch.client_y, kept: slider.value }
+  @fingers[touch.identifier] = Finger {
+    slider,
+    x: touch.client_x,
+    y: touch.client_y,
+    kept: slider.value,
+  }
 }
 
 fn slide(touch: Touch) {
@@ -70,7 +74,9 @@ action lift(id: Int) {
   overlap if running
 
   finger = @fingers.get(id) else return
-  if finger.gesture == :tap and finger.held_back is some(value) and finger.slider.matches(":enabled") {
+  if finger.gesture == :tap
+      and finger.held_back is some(value)
+      and finger.slider.matches(":enabled") {
     finger.slider.value = value
     _ = await finger.slider.dispatch_event(Event("input", bubbles: true))
   }

@@ -58,7 +58,9 @@ pub view PracticeBench() {
   </section>
 }
 
-fn uncover_focused_dial() { uncover(document.query_selector(".dials :focus") else return) }
+fn uncover_focused_dial() {
+  uncover(document.query_selector(".dials :focus") else return)
+}
 
 // The browser only scrolls to a dial that's tabbed to, and not to one that's pressed while it's
 // half hidden, or turned after it has been scrolled away.
