@@ -54,6 +54,9 @@ Stet's pages are experimental, and this one has been tried only in Chromium, and
 - Sieving scrolls to the beach's columns. In a narrow window the score is below them, and the page
   goes there only when it's asked to. The "Score ↓" button for that stays on the screen, in a lane
   beside the sand, and never covers a column, a label or a count.
+- **For a second and a half after "Skip to the score" or "Open the logbook" is tapped or clicked, a tap
+  or click where it was does nothing.** That's its place in the window, however the page has scrolled,
+  and it goes for practice too. Keys, and presses anywhere else, work at once.
 - A reload starts a new walk, and an address such as `/?seed=7` always starts at the same beach.
 - Every finished walk counts toward the best, timed or not, and whatever its address. Its total is
   saved as its fifth beach is sieved, and a saved best is believed.
@@ -136,6 +139,10 @@ grains that are drawn, and never from the dials.
 **A touch changes only the dial that's tapped or dragged sideways, and scrolling never changes the mix.**
 - Only tested: swipes that wobble, slant and wander, from the thumb and track of every dial, in the walk
   and in practice. So are taps, drags, an interrupted touch and two fingers, all by emulated touch.
+
+**A slow second tap can't throw away a card or the logbook.**
+- Only tested: taps or clicks on the middle and corners of both buttons' places, in four windows, and
+  that a key, a press beside the place and a later press all work.
 
 **A beach is seen, mixed and logged once.** These are proved of each public method that changes a
 walk, including any that's added later.
@@ -233,7 +240,7 @@ It's all in site/src.
 | Rules | `recipe`, `grain`, `scoop`, `packing`, `pinch`, `texture`, `score`, `sieve`, `lures`, `coast`, `walk`, `practice`, `hint` |
 | Geometry | `outline`, `layout`, `piles`, `scene` |
 | Painting | `grain_art`, `sprites`, `scenery`, `water`, `picture`, `wipes` |
-| State and views | `game`, `practicing`, `app`, `samples`, `workbench`, `dials`, `fingers`, `field_guide`, `sorting`, `findings`, `scorecard`, `logbook`, `practice_bench`, `try_card` |
+| State and views | `game`, `practicing`, `app`, `samples`, `workbench`, `dials`, `fingers`, `field_guide`, `sorting`, `findings`, `scorecard`, `logbook`, `practice_bench`, `try_card`, `dead_spots` |
 
 The page tests share helpers.tests, which plays the game, and canvas_helpers.tests, which reads sand
 back from a canvas. The scripts in site/test drive the built site in Chromium, for the wiped canvases,

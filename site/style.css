@@ -56,6 +56,7 @@ html { overflow-y: scroll }
 .actions button { flex: 1; min-height: 2.75rem; white-space: nowrap }
 button:not(.primary, .plain, [role="tab"]) { border-color: var(--line); background: #17424e; color: var(--ink) }
 button:not(.primary, .plain, [role="tab"]):enabled:hover { background: #1f5361 }
+.dead-spot { position: fixed; z-index: 100 }
 .switch { display: flex; gap: 0.6rem; min-height: 2.75rem; align-items: center; color: var(--faint); font-size: 0.9rem; font-weight: 400 }
 .countdown { display: flex; flex: 1; align-items: center; gap: 0.5rem; font-variant-numeric: tabular-nums; white-space: nowrap }
 .meter { flex: 1; height: 0.4rem; border-radius: 1rem; background: var(--deep) }

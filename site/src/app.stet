@@ -1,3 +1,4 @@
+import ./dead_spots { DeadSpots }
 import ./field_guide { FieldGuide }
 import ./findings { Findings }
 import ./game
@@ -30,6 +31,7 @@ view Page() {
     } else {
       <WalkScreen/>
     }
+    <DeadSpots/>
   </main>
 }
 

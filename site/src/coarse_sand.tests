@@ -90,6 +90,7 @@ test "the switch is on a beach's card, and not before it or in practice" {
 
   expect_card(tab, "Pandanus Bay", 8, 48)
   expect tab.is_visible(switch) and not tab.is_checked(switch)
+  wait(1.5s)
   tab.click("Practice")
   tab.type("Grain size", "8")
   for button in ["Check this try", "Skip to the score", "Back"] {
@@ -175,6 +176,7 @@ test "it lasts from walk to walk until a reload, and the walk counts toward the 
   }
 
   tab.click("Open the logbook")
+  wait(1.5s)
   expect tab.texts(css(".trail strong")) == ["61", "42", "50", "67", "81"]
   expect tab.texts(css(".total, .verdict p")) == ["301", "out of 500. Your best walk is 301."]
   expect tab.stored(:local, "best-walk") == "301" and tab.is_checked(switch)

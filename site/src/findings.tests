@@ -1,7 +1,8 @@
 import test_tabs { BrowserTab, css, wait }
 import ./canvas_helpers { in_loupe, minerals_at }
 import ./helpers {
-  colors_in, follow_dials, glimpse, is_warm, mix_and_sieve, open_game, seed, turtle_notch,
+  colors_in, follow_dials, glimpse, is_warm, mix_and_sieve, open_game, seed, sieve_untouched,
+  turtle_notch,
 }
 import ./recipe { Blend, Recipe, middling }
 import ./walk { Walk }
@@ -16,9 +17,8 @@ fn note_on(tab: BrowserTab, lure: Lure) -> List<Text> {
 // The first beach is sieved with no dial touched.
 fn open_second_beach(start: Int) -> BrowserTab {
   tab = open_game(start: start)
-  glimpse(tab)
-  for button in ["Sieve both", "Skip to the score", "Next beach"] { tab.click(button) }
-
+  sieve_untouched(tab)
+  tab.click("Next beach")
   tab
 }
 

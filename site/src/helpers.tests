@@ -47,23 +47,26 @@ pub fn follow_dials(edit walk: Walk, recipe: Recipe) {
   walk.set_dials(recipe)
 }
 
+// This is by key, since after a click the next one would have to wait if it's in the same place.
+pub fn skip_to_score(tab: BrowserTab) { tab.press_in("Skip to the score", "enter") }
+
 // Sieves a beach with no dial moved.
 pub fn sieve_untouched(tab: BrowserTab) {
   glimpse(tab)
   tab.click("Sieve both")
-  tab.click("Skip to the score")
+  skip_to_score(tab)
 }
 
 pub fn mix_and_sieve(tab: BrowserTab, recipe: Recipe) {
   glimpse(tab)
   set_dials(tab, recipe)
   tab.click("Sieve both")
-  tab.click("Skip to the score")
+  skip_to_score(tab)
 }
 
 pub fn check_try(tab: BrowserTab) {
   tab.click("Check this try")
-  tab.click("Skip to the score")
+  skip_to_score(tab)
 }
 
 // Water and the loupe's floor are blue-green, and coral and shell are the only things that aren't.

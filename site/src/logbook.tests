@@ -1,7 +1,8 @@
 import test_tabs { BrowserTab, css, wait }
 import ./canvas_helpers { expect_grains, expect_loupe_of, in_loupe }
 import ./helpers {
-  check_try, follow_dials, glimpse, mix_and_sieve, open_game, seed, set_dials, turtle_notch,
+  check_try, follow_dials, glimpse, mix_and_sieve, open_game, seed, set_dials, sieve_untouched,
+  turtle_notch,
 }
 import ./recipe { Blend, Recipe }
 import ./walk { Walk }
@@ -15,9 +16,7 @@ fn numbers(tab: BrowserTab, selector: Str) -> List<Int> {
 // Leaves the dials alone at each beach that's left, and returns the points on each one's card.
 fn amble(tab: BrowserTab, beaches: Int) -> List<List<Int>> {
   List.filled_by(beaches, i => {
-    glimpse(tab)
-    tab.click("Sieve both")
-    tab.click("Skip to the score")
+    sieve_untouched(tab)
     points = numbers(tab, ".points")
     tab.click(if i == beaches - 1 { "Open the logbook" } else { "Next beach" })
     points
@@ -98,9 +97,7 @@ test "a walk counts as the best even if the page is left on its last card" {
   set_time_limit(120s)
   tab = open_game()
   for number in 1..=5 {
-    glimpse(tab)
-    tab.click("Sieve both")
-    tab.click("Skip to the score")
+    sieve_untouched(tab)
     if number < 5 { tab.click("Next beach") }
   }
 
@@ -116,6 +113,7 @@ test "after every press, what's saved is the best walk whose five beaches have b
   for button in presses_of_a_walk() + ["Walk on", "Let the wave draw back"] {
     tab.click(button)
     saved.push(tab.stored(:local, "best-walk")?.to_int())
+    if ["Skip to the score", "Open the logbook"].has(button) { wait(1.5s) }
   }
 
   // The fifth "Sieve both" is the 23rd press. These beaches score 36, 44, 31, 26 and 47.
@@ -201,7 +199,10 @@ test "a best try lasts to the logbook, and is gone when a later walk comes to a 
       expect tab.texts(css("tr:first-child .practiced")) == ["Practiced to 56"]
     }
 
-    if number % 5 == 0 { tab.click("Walk on") }
+    if number % 5 == 0 {
+      wait(1.5s)
+      tab.click("Walk on")
+    }
   }
 
   glimpse(tab)

@@ -1,5 +1,6 @@
 // The panel beside the samples once they've been sieved.
 import browser
+import ./dead_spots
 import ./game
 import ./grain { rounded }
 import ./practice_bench { BestTry, PracticeButton }
@@ -29,7 +30,13 @@ pub view Scorecard() {
     if not @is_last { <CoarseSwitch/> }
     <div class="actions">
       if game.walk.visits.last() is some(visit) { <PracticeButton visit={visit}/> }
-      <button class="primary" on.click={game.move_on()}>
+      <button
+        class="primary"
+        on.click={
+          if @is_last { dead_spots.leave_after(event) }
+          game.move_on()
+        }
+      >
         if @is_last { "Open the logbook" } else { "Next beach" }
       </button>
     </div>

@@ -1,5 +1,6 @@
 // The controls that choose how the sieved samples are shown.
 import widgets/tabs
+import ./dead_spots
 import ./game { Tray }
 import ./piles { Weighing }
 
@@ -46,6 +47,13 @@ pub view Sifting() {
         "The mesh gets coarser as it goes, and each grain drops through the first hole that it fits."
       </p>
     </div>
-    <button on.click={game.skip_to_score()}>"Skip to the score"</button>
+    <button
+      on.click={
+        dead_spots.leave_after(event)
+        game.skip_to_score()
+      }
+    >
+      "Skip to the score"
+    </button>
   </section>
 }
