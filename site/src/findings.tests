@@ -171,6 +171,19 @@ test "the grains that are picked out are the widest tenth, or the shell, and no 
   }
 }
 
+fn expect_coral_lit(tab: BrowserTab, walk: Walk, on_beach: Int, in_mix: Int) {
+  tab.click("Show the bright grains")
+  wait(1.5s)
+  expect tab.attribute("Show the bright grains", "aria-pressed") == "true"
+  for (side, pinch, corals) in [("beach", walk.sample, on_beach), ("mix", walk.mix, in_mix)] {
+    painted = minerals_at(tab, css("#picture-{side}"), in_loupe(pinch))
+    expect painted.count(mineral => mineral == :coral) == corals
+    for i, grain in pinch.grains {
+      expect (painted[i] == grain.mineral) == (grain.mineral == :coral)
+    }
+  }
+}
+
 test "a note about coral picks out the coral in both samples, even if the mix has shell" {
   set_time_limit(120s)
   recipe = Recipe { ..noddy_cay, blend: Blend { coral: 10, shell: each(0, 4) } }
@@ -185,14 +198,49 @@ test "a note about coral picks out the coral in both samples, even if the mix ha
   tab.resize(1280, 800, pixel_ratio: 2.0)
   mix_and_sieve(tab, recipe)
   tab.click("Loupes")
-  tab.click("Show the bright grains")
-  wait(1.5s)
-  expect tab.attribute("Show the bright grains", "aria-pressed") == "true"
-  for (side, pinch, corals) in [("beach", walk.sample, 9), ("mix", walk.mix, 44)] {
-    painted = minerals_at(tab, css("#picture-{side}"), in_loupe(pinch))
-    expect painted.count(mineral => mineral == :coral) == corals
-    for i, grain in pinch.grains {
-      expect (painted[i] == grain.mineral) == (grain.mineral == :coral)
-    }
+  expect_coral_lit(tab, walk, 9, 44)
+}
+
+// Sieves this many beaches with no dial touched, and stays on the last one's card.
+fn card_of_beach(start: Int, number: Int) -> BrowserTab {
+  tab = open_game(start: start)
+  tab.resize(1280, 800, pixel_ratio: 2.0)
+  for _ in 1..number {
+    sieve_untouched(tab)
+    tab.click("Next beach")
   }
+
+  sieve_untouched(tab)
+  tab
+}
+
+test "if coral stood out and shell didn't, the note is about coral, and so is what Show lights" {
+  set_time_limit(120s)
+  tab = card_of_beach(99, 4)
+  expect tab.is_visible("Noddy Cay") and tab.texts(css(".total")) == ["45"]
+  expect note_on(tab, :bright) == [
+    "You saw past the bright coral grains",
+    "Coral was 40% of the beach's grains, and gave 78% of its light. Your mix was 35% coral.",
+  ]
+
+  var walk = Walk(99)
+  for _ in 1..4 {
+    walk.look()
+    walk.look_away()
+    walk.sieve()
+    walk.move_on()
+  }
+
+  tab.click("Loupes")
+  expect_coral_lit(tab, walk, 43, 62)
+}
+
+test "coral that stood out alone wasn't to blame for a mix with too little of it" {
+  set_time_limit(120s)
+  tab = card_of_beach(62, 5)
+  expect tab.is_visible("Parrotfish Point")
+  expect note_on(tab, :bright) == [
+    "The bright coral grains weren't to blame",
+    "Coral was 65% of the beach's grains, and gave 76% of its light. Your mix was 35% coral.",
+  ]
 }
