@@ -79,6 +79,11 @@ pub fn examine(beach: [Grain], mix: [Grain], lure: Lure) -> Finding {
     result.outcome == :followed
   }
 
+  // She's told that no bright grains stood out just when neither shell nor coral did.
+  claim if lure == :bright {
+    (result.outcome == :absent) == not (stood_out(:shell, beach) or stood_out(:coral, beach))
+  }
+
   if lure == :big { return weigh(beach, mix, :widest_tenth) }
 
   (shell, coral) = (weigh(beach, mix, :made_of(:shell)), weigh(beach, mix, :made_of(:coral)))
