@@ -38,8 +38,8 @@ Stet's pages are experimental, and this one has been tried only in Chromium, and
 - **The note on bright grains** judges shell and coral alike. Either stood out if its share of the
   light is 8 or more points above its share of the grains. It "may have fooled you" if the mix has 8
   or more points too much of it, and wasn't to blame with that much too little. The note is about
-  coral if the beach has coral and no shell, or if coral may have fooled the player and shell didn't.
-  Otherwise it's about shell. Show lights that ingredient in both samples.
+  coral if the beach has coral and no shell, if coral stood out and shell didn't, or if coral may have
+  fooled the player and shell didn't. Otherwise it's about shell. Show lights that ingredient in both samples.
 - There's one more look, of four seconds, at each beach, and a switch turns the timer off.
 - **A touch on a dial is judged once, when it's first over 15 pixels from where it landed.** If it has
   gone further sideways than up or down, it's a drag, which turns that dial and doesn't scroll. Otherwise
@@ -190,9 +190,9 @@ not why.
 - Proved: the verdict is never "saw past the big grains" when the variety is 4 or more points out.
 - Proved: if shell or coral stood out, and the mix has 8 or more points too much of it, the verdict on
   bright grains is "may have fooled you".
+- Proved: the verdict is that no bright grains stood out just when neither shell nor coral did.
 - Proved: both verdicts, and the choice of shell or coral, follow the rules above. The grains that
-  are picked out for an ingredient are just those that are made of it. A verdict covers only the
-  ingredient that was chosen, so "No bright grains stood out" can be said of shell when coral did.
+  are picked out for an ingredient are just those that are made of it.
 - Only tested: finding the widest tenth and its shares, which decide whether there were giants; each
   ingredient's brightness; the words and figures that a verdict is shown in; and what Show lights.
 

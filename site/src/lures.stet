@@ -89,7 +89,8 @@ pub fn examine(beach: [Grain], mix: [Grain], lure: Lure) -> Finding {
   (shell, coral) = (weigh(beach, mix, :made_of(:shell)), weigh(beach, mix, :made_of(:coral)))
   has_only_coral = coral.count > 0 and shell.count == 0
   only_coral_fooled = coral.outcome == :followed and shell.outcome != :followed
-  if has_only_coral or only_coral_fooled { coral } else { shell }
+  only_coral_stood_out = coral.outcome != :absent and shell.outcome == :absent
+  if has_only_coral or only_coral_fooled or only_coral_stood_out { coral } else { shell }
 }
 
 fn weigh(beach: [Grain], mix: [Grain], suspects: Suspects) -> Finding {
@@ -145,6 +146,7 @@ spec fn is_verdict_on_big(finding: Finding, beach: Texture, mix: Texture) -> Boo
 spec fn is_about_coral(beach: [Grain], mix: [Grain]) -> Bool {
   (beach.any(grain => grain.mineral == :coral) and beach.all(grain => grain.mineral != :shell))
     or (may_have_fooled(:coral, beach, mix) and not may_have_fooled(:shell, beach, mix))
+    or (stood_out(:coral, beach) and not stood_out(:shell, beach))
 }
 
 spec fn is_verdict_on(mineral: Mineral, finding: Finding, beach: [Grain], mix: [Grain]) -> Bool {
