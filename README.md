@@ -244,8 +244,8 @@ It's all in site/src.
 
 The page tests share helpers.tests, which plays the game, and canvas_helpers.tests, which reads sand
 back from a canvas. The scripts in site/test drive the built site in Chromium, for the wiped canvases,
-the address bar, the scroll bar, the focus ring and two dials turned at once, which a page test can't
-imitate or see.
+the address bar, the scroll bar, the focus ring, two dials turned at once and a finger whose moves go
+unreported, which a page test can't imitate or see.
 
 It uses Stet's look, its tabs, its two-thumbed slider and extra/data_table. The counts under the
 tubes are a plain list and not a data table, since they're labels that have to line up with a canvas.

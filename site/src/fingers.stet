@@ -28,8 +28,8 @@ var fingers = Map<Int, Finger>()
 pub fn watch(dials: HTMLElement) {
   dials.on_touchstart(event => for touch in event.changed_touches { land(touch) }, passive: true)
   dials.on_touchmove(event => for touch in event.changed_touches { slide(touch) }, passive: true)
-  dials.on_touchend(event => for touch in event.changed_touches { lift(touch.identifier) })
-  dials.on_touchcancel(event => for touch in event.changed_touches { forget(touch.identifier) })
+  dials.on_touchend(event => for touch in event.changed_touches { lift(touch) })
+  dials.on_touchcancel(event => for touch in event.changed_touches { forget(touch) })
   dials.on_pointercancel(_ => give_way_to_scrolling())
   dials.on_input(event => hold_back(event), capture: true)
 }
@@ -61,6 +61,8 @@ fn give_way_to_scrolling() {
 
 fn hold_back(turn: Event) {
   slider = turn.target?.as<HTMLInputElement>() else return
+
+  // This is a tap's turn, which `lift` is passing on.
   if not turn.is_trusted { return }
   for _, edit finger in @fingers {
     if finger.slider != slider or finger.gesture == :drag { continue }
@@ -70,10 +72,12 @@ fn hold_back(turn: Event) {
   }
 }
 
-action lift(id: Int) {
+action lift(touch: Touch) {
   overlap if running
 
-  finger = @fingers.get(id) else return
+  // Its last move may not have been reported.
+  slide(touch)
+  finger = @fingers.get(touch.identifier) else return
   if finger.gesture == :tap
       and finger.held_back is some(value)
       and finger.slider.matches(":enabled") {
@@ -81,10 +85,10 @@ action lift(id: Int) {
     _ = await finger.slider.dispatch_event(Event("input", bubbles: true))
   }
 
-  forget(id)
+  forget(touch)
 }
 
-fn forget(id: Int) {
-  finger = @fingers.swap_remove(id) else return
+fn forget(touch: Touch) {
+  finger = @fingers.swap_remove(touch.identifier) else return
   if finger.is_dragging_blend() { finger.slider.blur() }
 }
