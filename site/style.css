@@ -40,7 +40,7 @@ canvas { display: block; width: 100%; aspect-ratio: 1 }
 html { overflow-anchor: none }
 
 /* A scroll bar that came and went would change the loupe's width between a look and the mixing. */
-html { overflow-y: scroll }
+html { overflow-y: scroll; scrollbar-color: var(--line) var(--deep) }
 
 .panel {
   display: grid;
