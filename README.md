@@ -16,6 +16,7 @@ the walk to coarser beaches.
     stet prove
 
 Stet's pages are experimental, and this one has been tried only in Chromium, and not on a real phone.
+Forced colors, as in Windows' contrast themes, hide the card's gauges and blend bars, and the dials' tracks.
 
 ## Rules that the brief doesn't give
 
@@ -109,7 +110,7 @@ Stet's pages are experimental, and this one has been tried only in Chromium, and
 
 The proofs cover the game's rules, and not the page around them. None says what's on the screen, or that
 the page never stops with an error. It's only tested, mostly from one seed, that the page keeps one walk,
-passes each click on to it, and shows its grains and figures. The known bugs are in REVIEWS.md.
+passes each click on to it, and shows its grains and figures. Past reviews are in REVIEWS.md.
 
 **Scoring uses the grains that are visible.** The score is worked out from the same two lists of
 grains that are drawn, and never from the dials.

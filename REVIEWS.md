@@ -1,5 +1,8 @@
 # Reviews
 
+Nothing below is still open. The three bugs are fixed, and so are the swipe that turned a dial and the
+slow second tap. The owner has settled the other questions, as README.md gives them.
+
 ## 2027-01-09, of 2603fea
 
 Played the built site in Chromium, by mouse, keys and emulated touch. No real phone was tried.
