@@ -16,7 +16,8 @@ the walk to coarser beaches.
     stet prove
 
 Stet's pages are experimental, and this one has been tried only in Chromium, and not on a real phone.
-Forced colors, as in Windows' contrast themes, hide the card's gauges and blend bars, and the dials' tracks.
+Forced colors, as in Windows' contrast themes, hide the card's gauges and blend bars, and the dials'
+tracks.
 
 ## Rules that the brief doesn't give
 
@@ -40,7 +41,8 @@ Forced colors, as in Windows' contrast themes, hide the card's gauges and blend 
   light is 8 or more points above its share of the grains. It "may have fooled you" if the mix has 8
   or more points too much of it, and wasn't to blame with that much too little. The note is about
   coral if the beach has coral and no shell, if coral stood out and shell didn't, or if coral may have
-  fooled the player and shell didn't. Otherwise it's about shell. Show lights that ingredient in both samples.
+  fooled the player and shell didn't. Otherwise it's about shell. Show lights that ingredient in both
+  samples.
 - There's one more look, of four seconds, at each beach, and a switch turns the timer off.
 - **A touch on a dial is judged once, when it's first over 15 pixels from where it landed.** If it has
   gone further sideways than up or down, it's a drag, which turns that dial and doesn't scroll. Otherwise
@@ -141,7 +143,7 @@ grains that are drawn, and never from the dials.
 - Only tested: swipes that wobble, slant and wander, from the thumb and track of every dial, in the walk
   and in practice. So are taps, drags, an interrupted touch and two fingers, all by emulated touch.
 
-**A slow second tap can't throw away a card or the logbook.**
+**A second tap within a second and a half can't throw away a card or the logbook.**
 - Only tested: taps or clicks on the middle and corners of both buttons' places, in four windows, and
   that a key, a press beside the place and a later press all work.
 
