@@ -59,7 +59,8 @@ tracks.
   beside the sand, and never covers a column, a label or a count.
 - **For a second and a half after "Skip to the score" or "Open the logbook" is tapped or clicked, a tap
   or click where it was does nothing.** That's its place in the window, however the page has scrolled,
-  and it goes for practice too. Keys, and presses anywhere else, work at once.
+  and it goes for practice too. Keys, and presses anywhere else, work at once. When "Skip to the score"
+  goes away by itself, it leaves no dead spot.
 - A reload starts a new walk, and an address such as `/?seed=7` always starts at the same beach.
 - Every finished walk counts toward the best, timed or not, and whatever its address. Its total is
   saved as its fifth beach is sieved, and a saved best is believed.
@@ -112,7 +113,7 @@ tracks.
 
 The proofs cover the game's rules, and not the page around them. None says what's on the screen, or that
 the page never stops with an error. It's only tested, mostly from one seed, that the page keeps one walk,
-passes each click on to it, and shows its grains and figures. Past reviews are in REVIEWS.md.
+passes each click on to it, and shows its grains and figures.
 
 **Scoring uses the grains that are visible.** The score is worked out from the same two lists of
 grains that are drawn, and never from the dials.
