@@ -4,6 +4,7 @@ import ./canvas_helpers { expect_grains, in_loupe }
 import ./helpers { check_try, colors_in, open_game, set_dials, sieve_untouched }
 import ./recipe { Blend, Notch, Recipe }
 import ./walk { Walk }
+import ./walk_helpers { after_beaches }
 
 with test_tabs
 
@@ -59,14 +60,7 @@ fn expect_beach(
 
 // Expects the grains that this beach of the walk has when there's no switch.
 fn expect_usual_grains(tab: BrowserTab, seed: Int, number: Int) {
-  var walk = Walk(seed)
-  for _ in 1..number {
-    walk.look()
-    walk.look_away()
-    walk.sieve()
-    walk.move_on()
-  }
-
+  walk = after_beaches(Walk(seed), number - 1)
   tab.click("Loupes")
   wait(1.5s)
   for (side, pinch) in [("beach", walk.sample), ("mix", walk.mix)] {

@@ -1,11 +1,11 @@
 import test_tabs { BrowserTab, css, wait }
 import ./canvas_helpers { in_loupe, minerals_at }
 import ./helpers {
-  colors_in, follow_dials, glimpse, is_warm, mix_and_sieve, open_game, seed, sieve_untouched,
-  turtle_notch,
+  colors_in, glimpse, is_warm, mix_and_sieve, open_game, seed, sieve_untouched, turtle_notch,
 }
 import ./recipe { Blend, Recipe, middling }
 import ./walk { Walk }
+import ./walk_helpers { after_beaches, follow_dials }
 
 with test_tabs
 
@@ -187,11 +187,7 @@ fn expect_coral_lit(tab: BrowserTab, walk: Walk, on_beach: Int, in_mix: Int) {
 test "a note about coral picks out the coral in both samples, even if the mix has shell" {
   set_time_limit(120s)
   recipe = Recipe { ..noddy_cay, blend: Blend { coral: 10, shell: each(0, 4) } }
-  var walk = Walk(159)
-  walk.look()
-  walk.look_away()
-  walk.sieve()
-  walk.move_on()
+  var walk = after_beaches(Walk(159), 1)
   follow_dials(edit walk, recipe)
 
   tab = open_second_beach(159)
@@ -223,16 +219,8 @@ test "if coral stood out and shell didn't, the note is about coral, and so is wh
     "Coral was 40% of the beach's grains, and gave 78% of its light. Your mix was 35% coral.",
   ]
 
-  var walk = Walk(99)
-  for _ in 1..4 {
-    walk.look()
-    walk.look_away()
-    walk.sieve()
-    walk.move_on()
-  }
-
   tab.click("Loupes")
-  expect_coral_lit(tab, walk, 43, 62)
+  expect_coral_lit(tab, after_beaches(Walk(99), 3), 43, 62)
 }
 
 test "coral that stood out alone wasn't to blame for a mix with too little of it" {

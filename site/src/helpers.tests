@@ -1,6 +1,5 @@
 import test_tabs { BrowserTab, TestColor, css, open_blank_tab, open_tab, wait }
 import ./recipe { Blend, Recipe }
-import ./walk { Walk }
 
 pub const seed = 7
 
@@ -33,18 +32,6 @@ pub fn set_dials(tab: BrowserTab, recipe: Recipe) {
   tab.type("Where rock begins", "20")
   tab.type("Where coral ends", "{recipe.blend.coral}")
   tab.type("Where rock begins", "{recipe.blend.coral + recipe.blend.shell}")
-}
-
-// Pours a pinch for each step of `set_dials`, so that this walk has the same grains as the page.
-pub fn follow_dials(edit walk: Walk, recipe: Recipe) {
-  walk.set_dials(Recipe { ..walk.dials, size: recipe.size })
-  walk.set_dials(Recipe { ..walk.dials, variety: recipe.variety })
-  walk.set_dials(Recipe { ..walk.dials, roundness: recipe.roundness })
-  for coral in [walk.dials.blend.coral, recipe.blend.coral] {
-    walk.set_dials(Recipe { ..recipe, blend: Blend { coral, shell: 20 - coral } })
-  }
-
-  walk.set_dials(recipe)
 }
 
 // This is by key, since after a click the next one would have to wait if it's in the same place.

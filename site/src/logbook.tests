@@ -1,11 +1,11 @@
 import test_tabs { BrowserTab, css, wait }
 import ./canvas_helpers { expect_grains, expect_loupe_of, in_loupe }
 import ./helpers {
-  check_try, follow_dials, glimpse, mix_and_sieve, open_game, seed, set_dials, sieve_untouched,
-  turtle_notch,
+  check_try, glimpse, mix_and_sieve, open_game, seed, set_dials, sieve_untouched, turtle_notch,
 }
 import ./recipe { Blend, Recipe }
 import ./walk { Walk }
+import ./walk_helpers { after_beaches, follow_dials }
 
 with test_tabs
 
@@ -45,20 +45,6 @@ test "the logbook has each beach's card, and adds them up" {
   expect tab.stored(:local, "best-walk") == "{totals.sum()}"
 }
 
-// The same walk as the page's, if the first beach is matched and the rest are ambled through.
-fn walked() -> Walk {
-  var walk = Walk(seed)
-  for number in 1..=5 {
-    walk.look()
-    walk.look_away()
-    if number == 1 { follow_dials(edit walk, turtle_notch) }
-    walk.sieve()
-    walk.move_on()
-  }
-
-  walk
-}
-
 fn thumbnail(row: Int, place: Int) -> Text {
   css(".logbook tbody tr:nth-child({row + 1}) canvas:nth-child({place + 1})")
 }
@@ -69,7 +55,10 @@ test "each row of the logbook shows every grain of that beach, and then of the p
   mix_and_sieve(tab, turtle_notch)
   tab.click("Next beach")
   _ = amble(tab, 4)
-  visits = walked().visits
+
+  var walk = Walk(seed)
+  follow_dials(edit walk, turtle_notch)
+  visits = after_beaches(walk, 5).visits
   expect visits.size == 5
   for row, visit in visits {
     expect tab.name_of(thumbnail(row, 0)) == visit.name
@@ -133,14 +122,7 @@ test "practice from a row is at that beach, and changes nothing in the logbook b
   _ = amble(tab, 5)
   rows = tab.texts(css(".logbook tbody tr"))
   summary = tab.texts(css(".scorecard"))
-  var walk = Walk(seed)
-  for _ in 1..=5 {
-    walk.look()
-    walk.look_away()
-    walk.sieve()
-    walk.move_on()
-  }
-
+  var walk = after_beaches(Walk(seed), 5)
   spit = copy walk.visits[2]
   tab.click("Practice at Frigate Spit")
   wait(500ms)

@@ -1,8 +1,9 @@
 import test_tabs { BrowserTab, css, wait }
 import ./canvas_helpers { expect_loupe_of }
-import ./helpers { follow_dials, glimpse, open_game, seed, set_dials }
+import ./helpers { glimpse, open_game, seed, set_dials }
 import ./recipe { Blend, Recipe }
 import ./walk { Walk }
+import ./walk_helpers { after_beaches, follow_dials }
 
 with test_tabs
 
@@ -48,11 +49,7 @@ test "the next beach's loupes show its own grains, and none of the last one's" {
   wait(1s)
   tab.click("Next beach")
 
-  var walk = Walk(seed)
-  walk.look()
-  walk.look_away()
-  walk.sieve()
-  walk.move_on()
+  walk = after_beaches(Walk(seed), 1)
   wait(1s)
   expect_loupe_of(tab, css("#picture-mix"), walk.mix)
   tab.click("Let the wave draw back")

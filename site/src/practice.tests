@@ -1,15 +1,10 @@
 import ./helpers { seed, turtle_notch }
 import ./recipe { middling }
 import ./walk { Walk }
+import ./walk_helpers { after_beaches }
 
 // Turtle Notch, sieved untouched for 36.
-fn first_visit() -> Visit {
-  var walk = Walk(seed)
-  walk.look()
-  walk.look_away()
-  walk.sieve()
-  walk.visits[0]
-}
+fn first_visit() -> Visit { after_beaches(Walk(seed), 1).visits[0] }
 
 fn Practice.attempt(edit self, dials: Recipe) {
   @adjust()

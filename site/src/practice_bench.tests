@@ -1,12 +1,13 @@
 import test_tabs { BrowserTab, TestColor, css, role, wait }
 import ./canvas_helpers { expect_grains, expect_loupe_of, in_loupe }
 import ./helpers {
-  check_try, colors_in, follow_dials, glimpse, mix_and_sieve, notches, open_game, seed, set_dials,
+  check_try, colors_in, glimpse, mix_and_sieve, notches, open_game, seed, set_dials,
   sieve_untouched, turtle_notch,
 }
 import ./pinch { Pinch }
 import ./recipe { Blend, Recipe, middling }
 import ./walk { Walk }
+import ./walk_helpers { after_beaches, follow_dials }
 
 with test_tabs
 
@@ -120,11 +121,7 @@ test "a try that beats the counted score is noted on the card, and the walk goes
 
   expect tab.texts(css(".trail strong")) == ["36"]
 
-  var unpracticed = Walk(seed)
-  unpracticed.look()
-  unpracticed.look_away()
-  unpracticed.sieve()
-  unpracticed.move_on()
+  unpracticed = after_beaches(Walk(seed), 1)
   tab.click("Next beach")
   expect_in_loupe(tab, "mix", unpracticed.mix)
   tab.click("Let the wave draw back")

@@ -1,6 +1,6 @@
 import test_tabs { BrowserTab, css, wait }
 import ./canvas_helpers { expect_grains, expect_no_other_grains, in_loupe }
-import ./helpers { follow_dials, glimpse, is_warm, mix_and_sieve, open_game, seed }
+import ./helpers { glimpse, is_warm, mix_and_sieve, open_game, seed }
 import ./layout { Pose }
 import ./outline { Point }
 import ./piles { pile_both }
@@ -8,6 +8,7 @@ import ./pinch { Pinch }
 import ./recipe { Blend, Recipe, middling }
 import ./sieve { Sieve }
 import ./walk { Walk }
+import ./walk_helpers { follow_dials }
 
 with test_tabs
 

@@ -6,6 +6,7 @@ import ./helpers {
 import ./piles { pile_both }
 import ./recipe { Blend, Recipe, middling }
 import ./walk { Walk }
+import ./walk_helpers { after_beaches }
 
 with test_tabs
 
@@ -116,11 +117,8 @@ test "of two ingredients that are equally far over, the hint names coral" {
 
 test "the pinches on show are the ones that are sieved, and Adjust brings them back" {
   set_time_limit(120s)
-  var walk = Walk(seed)
-  walk.look()
-  walk.look_away()
-  walk.sieve()
-  var practice = Practice(walk.visits[0], 0)
+  visit = after_beaches(Walk(seed), 1).visits[0]
+  var practice = Practice(visit, 0)
   practice.set_dials(Recipe { ..middling, size: 14 })
   (beach, mix) = (css("#picture-beach"), css("#picture-mix"))
 
@@ -134,14 +132,14 @@ test "the pinches on show are the ones that are sieved, and Adjust brings them b
   wait(3s)
   expect tab.is_visible("Through the sieves") and tab.count(css(".total")) == 0
   wait(3s)
-  piled = pile_both(walk.sample, practice.mix, :width, :bulk)
-  expect_grains(tab, beach, walk.sample.grains, piled.0.poses)
+  piled = pile_both(visit.sample, practice.mix, :width, :bulk)
+  expect_grains(tab, beach, visit.sample.grains, piled.0.poses)
   expect_grains(tab, mix, practice.mix.grains, piled.1.poses)
 
   for button in ["By roundness", "Show the big grains", "Adjust"] { tab.click(button) }
 
   wait(1.5s)
-  expect_grains(tab, beach, walk.sample.grains, in_loupe(walk.sample))
+  expect_grains(tab, beach, visit.sample.grains, in_loupe(visit.sample))
   expect_grains(tab, mix, practice.mix.grains, in_loupe(practice.mix))
   expect tab.value("Grain size") == "14" and tab.count(css(".total, .advice, .findings")) == 0
 }
