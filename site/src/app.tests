@@ -1,5 +1,6 @@
 import test_tabs { TestColor, css, open_tab, role, wait }
-import ./helpers { colors_in, glimpse, open_game, shows_sand }
+import ./canvas_helpers { colors_in, shows_sand }
+import ./helpers { glimpse, open_game }
 
 with test_tabs
 

@@ -1,5 +1,5 @@
 // Reads sand back from a canvas's pixels. Places are in a picture's own units, 600 to a side.
-import test_tabs { BrowserTab, TestColor }
+import test_tabs { BrowserTab, TestColor, wait }
 import ./grain { Grain }
 import ./layout { Pose }
 import ./outline { Point, outline_of }
@@ -111,4 +111,20 @@ fn distance_to(edge: [Point], point: Point) -> F64 {
   }
 
   nearest
+}
+
+// Water and the loupe's floor are blue-green, and coral and shell are the only things that aren't.
+pub fn is_warm(color: TestColor) -> Bool { color.a == 255 and color.r > color.b + 25 }
+
+// The colors at a grid of points in the lower half of a loupe, below where the fish swims.
+pub fn colors_in(tab: BrowserTab, picture: Str) -> List<TestColor> {
+  side = tab.bounding_box(picture).width
+  List.filled_by(40, i => {
+    tab.color_at(picture, side * (0.22 + 0.06 * F64(i % 10)), side * (0.56 + 0.07 * F64(i / 10)))
+  })
+}
+
+pub fn shows_sand(tab: BrowserTab, picture: Str) -> Bool {
+  wait(1s)
+  colors_in(tab, picture).any(is_warm)
 }

@@ -1,21 +1,14 @@
 // The switch "Keep to coarser sand". Every beach here is sieved with no dial moved.
 import test_tabs { BrowserTab, css, role, wait }
-import ./canvas_helpers { expect_grains, in_loupe }
-import ./helpers { check_try, colors_in, open_game, set_dials, sieve_untouched }
-import ./recipe { Blend, Notch, Recipe }
+import ./canvas_helpers { colors_in, expect_grains, in_loupe }
+import ./helpers { beach_on_card, check_try, open_game, set_dials, sieve_untouched }
+import ./recipe { Notch }
 import ./walk { Walk }
 import ./walk_helpers { after_beaches }
 
 with test_tabs
 
 const switch = "Keep to coarser sand"
-
-fn first_card(seed: Int) -> BrowserTab {
-  tab = open_game(seed)
-  tab.resize(1280, 800, pixel_ratio: 2.0)
-  sieve_untouched(tab)
-  tab
-}
 
 fn next_card(tab: BrowserTab, way_on: Str = "Next beach") {
   tab.click(way_on)
@@ -25,23 +18,6 @@ fn next_card(tab: BrowserTab, way_on: Str = "Next beach") {
 fn expect_card(tab: BrowserTab, beach: Str, size: Int, total: Int) {
   expect tab.is_visible(beach) and beach_on_card(tab).size == size
   expect tab.texts(css(".total")) == ["{total}"]
-}
-
-// Reads the beach's gauges, and its bar of ingredients.
-fn beach_on_card(tab: BrowserTab) -> Recipe {
-  notches = ["size", "variety", "roundness"].map(property => {
-    label = tab.name_of(css(".mark-{property} h3 + .reading .gauge"))
-    Notch(label.words().list()[1].to_int() else panic("{label} has no notch"))
-  })
-
-  shares = ["coral", "shell"].map(mineral => {
-    style = tab.attribute(css("h3 + .reading .of-{mineral}"), "style") else panic("no style")
-    percent = style.cut('%').0.cut(':').1?.trim().to_int() else panic("{style} has no width")
-    Notch(percent / 5)
-  })
-
-  blend = Blend { coral: shares[0], shell: shares[1] }
-  Recipe { size: notches[0], variety: notches[1], roundness: notches[2], blend }
 }
 
 // Expects a beach of at least this size. The ingredients are in percent.
@@ -76,7 +52,7 @@ fn expect_switch_just_above(tab: BrowserTab, way_on: Str) {
 
 test "the switch is on a beach's card, and not before it or in practice" {
   set_time_limit(120s)
-  tab = open_game(21)
+  tab = open_game(start: 21)
   for button in ["Let the wave draw back", "Seen enough", "Sieve both", "Skip to the score"] {
     expect not tab.is_visible(switch)
     tab.click(button)
@@ -98,7 +74,8 @@ test "the switch is on a beach's card, and not before it or in practice" {
 
 test "left off, or turned on and off again, it lets a fine beach come as usual" {
   set_time_limit(120s)
-  tab = first_card(21)
+  tab = open_game(start: 21, is_sharp: true)
+  sieve_untouched(tab)
   for _ in 0..each(0, 2) { tab.click(switch) }
 
   next_card(tab)
@@ -109,7 +86,8 @@ test "left off, or turned on and off again, it lets a fine beach come as usual" 
 
 test "turned on, it leaves this beach alone, and makes the next one coarse enough" {
   set_time_limit(120s)
-  tab = first_card(21)
+  tab = open_game(start: 21, is_sharp: true)
+  sieve_untouched(tab)
   wait(6s)
   (words, columns) = (tab.texts(css("main")), colors_in(tab, css("#picture-beach")))
   tab.click(switch)
@@ -139,7 +117,8 @@ test "turned on, it leaves this beach alone, and makes the next one coarse enoug
 test "after a fine beach, the next need only be coarser" {
   set_time_limit(120s)
   is_on = each(false, true)
-  tab = first_card(14)
+  tab = open_game(start: 14, is_sharp: true)
+  sieve_untouched(tab)
   expect_card(tab, "Conch Hollow", 4, 47)
   if is_on { tab.click(switch) }
   next_card(tab)
@@ -149,7 +128,8 @@ test "after a fine beach, the next need only be coarser" {
 
 test "a fine beach that's coarser than the last comes as usual" {
   set_time_limit(120s)
-  tab = first_card(43)
+  tab = open_game(start: 43, is_sharp: true)
+  sieve_untouched(tab)
   expect_card(tab, "Wrasse Reach", 5, 50)
   tab.click(switch)
   next_card(tab)
@@ -161,7 +141,8 @@ test "a fine beach that's coarser than the last comes as usual" {
 test "it lasts from walk to walk until a reload, and the walk counts toward the best" {
   set_time_limit(120s)
   stays_on = each(true, false)
-  tab = first_card(23)
+  tab = open_game(start: 23, is_sharp: true)
+  sieve_untouched(tab)
   tab.click(switch)
   for number in 2..=5 {
     next_card(tab)

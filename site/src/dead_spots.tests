@@ -1,22 +1,8 @@
 // A second press where "Skip to the score" or "Open the logbook" just was.
 import test_tabs { BoundingBox, BrowserTab, css, wait }
-import ./helpers { glimpse, open_by_touch, scrolled, stroke }
+import ./helpers { open_by_touch, pass_beaches, scrolled, start_sieving, stroke }
 
 with test_tabs
-
-// The first beaches are passed with reduced motion, and the grains of the last are left falling.
-fn start_sieving(width: Int, height: Int, beach: Int = 1) -> BrowserTab {
-  tab = open_by_touch(width, height)
-  for _ in 1..beach {
-    glimpse(tab)
-    for button in ["Sieve both", "Next beach"] { tab.click(button) }
-  }
-
-  tab.set_reduced_motion(false)
-  glimpse(tab)
-  tab.click("Sieve both")
-  tab
-}
 
 fn point_in(box: BoundingBox, across: F64, down: F64) -> (F64, F64) {
   (box.x + across * box.width, box.y + down * box.height)
@@ -27,7 +13,8 @@ fn is_at(tab: BrowserTab, target: Str, point: (F64, F64)) -> Bool {
 }
 
 test "a slow second tap on Skip to the score doesn't throw the card away" {
-  tab = start_sieving(390, 664)
+  tab = open_by_touch(390, 664, reduces_motion: false)
+  start_sieving(tab)
   tab.scroll_by(css("main"), 0.0, 5000.0)
   spot = point_in(tab.bounding_box("Skip to the score"), 0.8, 0.8)
   stroke(tab, spot, [])
@@ -42,7 +29,9 @@ test "a slow second tap on Skip to the score doesn't throw the card away" {
 
 test "a slow second tap on Open the logbook doesn't end the walk, and keys work at once" {
   set_time_limit(120s)
-  tab = start_sieving(820, 1106, beach: 5)
+  tab = open_by_touch(820, 1106, reduces_motion: false)
+  pass_beaches(tab, 4)
+  start_sieving(tab)
   tab.tap("Skip to the score")
   wait(2s)
   spot = point_in(tab.bounding_box("Open the logbook"), 0.5, 0.5)
@@ -96,7 +85,9 @@ test "for a second and a half, no press where either button was does anything, w
   set_time_limit(120s)
   (width, height, by_touch) =
     each((390, 664, true), (820, 1106, true), (844, 340, false), (1280, 800, false))
-  tab = start_sieving(width, height, beach: 5)
+  tab = open_by_touch(width, height, reduces_motion: false)
+  pass_beaches(tab, 4)
+  start_sieving(tab)
   expect_nothing_more_from(tab, "Skip to the score", by_touch)
   for button in ["Practice", "Check this try"] { tab.click(button) }
 
@@ -108,7 +99,8 @@ test "for a second and a half, no press where either button was does anything, w
 test "a press works at once beside the place, or after a key, and on it after a second and a half" {
   set_time_limit(120s)
   way = each("beside", "after a key", "later")
-  tab = start_sieving(390, 664)
+  tab = open_by_touch(390, 664, reduces_motion: false)
+  start_sieving(tab)
   tab.scroll_by(css("main"), 0.0, 5000.0)
   skip = tab.bounding_box("Skip to the score")
   spot = point_in(skip, 0.8, 0.8)

@@ -1,8 +1,9 @@
 // The dials under a finger.
 import random
 import test_tabs { BrowserTab, TestColor, css, wait }
+import ./canvas_helpers { colors_in }
 import ./helpers {
-  colors_in, glimpse, notches, open_by_touch, scrolled, set_dials, sliders, stroke, turtle_notch,
+  glimpse, notches, open_by_touch, scrolled, set_dials, sliders, stroke, turtle_notch,
 }
 
 with test_tabs
@@ -172,18 +173,17 @@ test "two fingers on two dials are judged apart" {
   expect notches(tab) == ["0", "3", "20", "4", "13"]
 }
 
-fn open_practice(width: Int, height: Int) -> BrowserTab {
-  tab = open_by_touch(width, height)
+// This is by finger, so that the focus and the scrolling are as a player's would be.
+fn tap_into_practice(tab: BrowserTab) {
   glimpse(tab)
   for button in ["Sieve both", "Practice"] { tab.tap(button) }
-
-  tab
 }
 
 test "at the foot of practice, a thumb that's dragged stays under the finger for the next drag" {
   set_time_limit(120s)
   (width, height) = each((844, 340), (780, 280), (667, 375), (320, 454))
-  tab = open_practice(width, height)
+  tab = open_by_touch(width, height)
+  tap_into_practice(tab)
   tab.scroll_by(css("#picture-mix"), 0.0, 5000.0)
   foot = scrolled(tab)
   (x, y) = place_of(tab, "Where rock begins", 13)
@@ -198,7 +198,8 @@ test "at the foot of practice, a thumb that's dragged stays under the finger for
 test "in practice, the page stays still for any dial that's in view, however near the edge it is" {
   set_time_limit(120s)
   (width, height) = each((844, 340), (780, 280), (320, 454))
-  tab = open_practice(width, height)
+  tab = open_by_touch(width, height)
+  tap_into_practice(tab)
 
   // Held upright, the dials slide behind the pinches.
   ceiling = if width < height { tab.bounding_box(css(".tray")).height } else { 0.0 }
@@ -215,7 +216,8 @@ test "in practice, the page stays still for any dial that's in view, however nea
 }
 
 test "in practice, a half hidden dial that's touched comes into view, and stays under the finger" {
-  tab = open_practice(844, 340)
+  tab = open_by_touch(844, 340)
+  tap_into_practice(tab)
   tab.scroll_by(css("#picture-mix"), 0.0, tab.bounding_box("Where coral ends").y - 326.0)
   stroke(tab, (place_of(tab, "Where coral ends", 2).0, 338.0), [])
   expect tab.value("Where coral ends") == "2"

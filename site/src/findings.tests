@@ -1,7 +1,7 @@
 import test_tabs { BrowserTab, css, wait }
-import ./canvas_helpers { in_loupe, minerals_at }
+import ./canvas_helpers { colors_in, in_loupe, is_warm, minerals_at }
 import ./helpers {
-  colors_in, glimpse, is_warm, mix_and_sieve, open_game, seed, sieve_untouched, turtle_notch,
+  mix_and_sieve, open_game, pass_beaches, seed, sieve_untouched, start_sieving, turtle_notch,
 }
 import ./recipe { Blend, Recipe, middling }
 import ./walk { Walk }
@@ -12,14 +12,6 @@ with test_tabs
 // A note's heading, and its sentences.
 fn note_on(tab: BrowserTab, lure: Lure) -> List<Text> {
   tab.texts(css(".lure-{lure.name} :is(h3, p)"))
-}
-
-// The first beach is sieved with no dial touched.
-fn open_second_beach(start: Int) -> BrowserTab {
-  tab = open_game(start: start)
-  sieve_untouched(tab)
-  tab.click("Next beach")
-  tab
 }
 
 test "a mix that's too coarse and too shelly is told what may have led it there" {
@@ -69,7 +61,8 @@ test "a mix that's much too fine keeps its heading, and is told of its variety t
 }
 
 test "an even beach has no giants to blame, but a jumbled mix is still told of its variety" {
-  tab = open_second_beach(21)
+  tab = open_game(start: 21)
+  pass_beaches(tab, 1)
   mix_and_sieve(tab, middling)
   expect note_on(tab, :big)[0] == "No giants to mislead you"
   expect note_on(tab, :big)[1].ends_with("Its variety was ±26%, against the beach's ±6%.")
@@ -84,7 +77,8 @@ const noddy_cay = Recipe {
 }
 
 test "five times too much coral is told that the coral may have fooled it" {
-  tab = open_second_beach(159)
+  tab = open_game(start: 159)
+  pass_beaches(tab, 1)
   mix_and_sieve(tab, Recipe { ..noddy_cay, blend: Blend { coral: 10, shell: 0 } })
   expect note_on(tab, :bright) == [
     "The bright coral grains may have fooled you",
@@ -93,7 +87,8 @@ test "five times too much coral is told that the coral may have fooled it" {
 }
 
 test "the right amount of coral has seen past it" {
-  tab = open_second_beach(159)
+  tab = open_game(start: 159)
+  pass_beaches(tab, 1)
   mix_and_sieve(tab, noddy_cay)
   expect note_on(tab, :bright)[0] == "You saw past the bright coral grains"
   expect tab.texts(css(".total")) == ["100"]
@@ -118,13 +113,15 @@ test "on a beach with both, the note is about coral only if it alone may have fo
       "Shell was 5% of the beach's grains, and gave 38% of its light. Your mix was 5% shell.",
     ),
   )
-  tab = open_second_beach(118)
+  tab = open_game(start: 118)
+  pass_beaches(tab, 1)
   mix_and_sieve(tab, Recipe { ..middling, size: 9, variety: 11, blend })
   expect note_on(tab, :bright) == [title, sentences]
 }
 
 test "on a beach that's nearly all shell, no bright grains stood out" {
-  tab = open_second_beach(23)
+  tab = open_game(start: 23)
+  pass_beaches(tab, 1)
   mix_and_sieve(tab, middling)
   expect note_on(tab, :bright) == [
     "No bright grains stood out",
@@ -149,10 +146,8 @@ test "showing the bright grains dims the rest, until it's turned off or the beac
 
 test "the grains that are picked out are the widest tenth, or the shell, and no others" {
   set_time_limit(120s)
-  tab = open_game()
-  tab.resize(1280, 800, pixel_ratio: 2.0)
-  glimpse(tab)
-  tab.click("Sieve both")
+  tab = open_game(is_sharp: true)
+  start_sieving(tab)
   tab.click("Skip to the score")
   tab.click("Loupes")
   walk = Walk(seed)
@@ -190,29 +185,18 @@ test "a note about coral picks out the coral in both samples, even if the mix ha
   var walk = after_beaches(Walk(159), 1)
   follow_dials(edit walk, recipe)
 
-  tab = open_second_beach(159)
-  tab.resize(1280, 800, pixel_ratio: 2.0)
+  tab = open_game(start: 159, is_sharp: true)
+  pass_beaches(tab, 1)
   mix_and_sieve(tab, recipe)
   tab.click("Loupes")
   expect_coral_lit(tab, walk, 9, 44)
 }
 
-// Sieves this many beaches with no dial touched, and stays on the last one's card.
-fn card_of_beach(start: Int, number: Int) -> BrowserTab {
-  tab = open_game(start: start)
-  tab.resize(1280, 800, pixel_ratio: 2.0)
-  for _ in 1..number {
-    sieve_untouched(tab)
-    tab.click("Next beach")
-  }
-
-  sieve_untouched(tab)
-  tab
-}
-
 test "if coral stood out and shell didn't, the note is about coral, and so is what Show lights" {
   set_time_limit(120s)
-  tab = card_of_beach(99, 4)
+  tab = open_game(start: 99, is_sharp: true)
+  pass_beaches(tab, 3)
+  sieve_untouched(tab)
   expect tab.is_visible("Noddy Cay") and tab.texts(css(".total")) == ["45"]
   expect note_on(tab, :bright) == [
     "You saw past the bright coral grains",
@@ -225,7 +209,9 @@ test "if coral stood out and shell didn't, the note is about coral, and so is wh
 
 test "coral that stood out alone wasn't to blame for a mix with too little of it" {
   set_time_limit(120s)
-  tab = card_of_beach(62, 5)
+  tab = open_game(start: 62, is_sharp: true)
+  pass_beaches(tab, 4)
+  sieve_untouched(tab)
   expect tab.is_visible("Parrotfish Point")
   expect note_on(tab, :bright) == [
     "The bright coral grains weren't to blame",

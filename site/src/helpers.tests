@@ -1,5 +1,6 @@
-import test_tabs { BrowserTab, TestColor, css, open_blank_tab, open_tab, wait }
-import ./recipe { Blend, Recipe }
+// Plays the page. A test opens it in one of two ways, and then takes the steps that it needs.
+import test_tabs { BrowserTab, css, open_blank_tab, open_tab }
+import ./recipe { Blend, Notch, Recipe }
 
 pub const seed = 7
 
@@ -11,10 +12,24 @@ pub const turtle_notch = Recipe {
   blend: Blend { coral: 4, shell: 9 },
 }
 
-// Opens the page, with few enough frames that waiting is quick.
-pub fn open_game(start: Int = seed) -> BrowserTab {
+// Opens the page, with few enough frames that waiting is quick. A sharp screen has twice the pixels
+// each way, which a test needs if it reads single grains from a canvas.
+pub fn open_game(start: Int = seed, is_sharp: Bool = false) -> BrowserTab {
   tab = open_tab("/?seed={start}")
   tab.set_frame_rate(5)
+  if is_sharp { tab.resize(1280, 800, pixel_ratio: 2.0) }
+  tab
+}
+
+// Opens the page on a touch screen. With reduced motion a new pinch is painted at once, and a card
+// comes with no sieving to skip.
+pub fn open_by_touch(width: Int, height: Int, reduces_motion: Bool = true) -> BrowserTab {
+  tab = open_blank_tab()
+  tab.add_touch_screen()
+  tab.resize(width, height)
+  tab.set_reduced_motion(reduces_motion)
+  tab.set_frame_rate(5)
+  tab.visit("/?seed={seed}")
   tab
 }
 
@@ -37,11 +52,35 @@ pub fn set_dials(tab: BrowserTab, recipe: Recipe) {
 // This is by key, since after a click the next one would have to wait if it's in the same place.
 pub fn skip_to_score(tab: BrowserTab) { tab.press_in("Skip to the score", "enter") }
 
-// Sieves a beach with no dial moved.
-pub fn sieve_untouched(tab: BrowserTab) {
+// Sieves a beach with no dial moved, and leaves the grains falling.
+pub fn start_sieving(tab: BrowserTab) {
   glimpse(tab)
   tab.click("Sieve both")
+}
+
+// The same, as far as the beach's card.
+pub fn sieve_untouched(tab: BrowserTab) {
+  start_sieving(tab)
   skip_to_score(tab)
+}
+
+// The same, as far as practice at that beach.
+pub fn sieve_and_practice(tab: BrowserTab) {
+  sieve_untouched(tab)
+  tab.click("Practice")
+}
+
+// Goes from a card to the next beach, or from the fifth to the logbook.
+pub fn leave_card(tab: BrowserTab) {
+  tab.click(if tab.count(css(".trail strong")) < 5 { "Next beach" } else { "Open the logbook" })
+}
+
+// Sieves this many beaches with no dial moved, and moves on from each.
+pub fn pass_beaches(tab: BrowserTab, count: Int) {
+  for _ in 0..count {
+    sieve_untouched(tab)
+    leave_card(tab)
+  }
 }
 
 pub fn mix_and_sieve(tab: BrowserTab, recipe: Recipe) {
@@ -56,38 +95,28 @@ pub fn check_try(tab: BrowserTab) {
   skip_to_score(tab)
 }
 
-// Water and the loupe's floor are blue-green, and coral and shell are the only things that aren't.
-pub fn is_warm(color: TestColor) -> Bool { color.a == 255 and color.r > color.b + 25 }
-
-// The colors at a grid of points in the lower half of a loupe, below where the fish swims.
-pub fn colors_in(tab: BrowserTab, picture: Str) -> List<TestColor> {
-  side = tab.bounding_box(picture).width
-  List.filled_by(40, i => {
-    tab.color_at(picture, side * (0.22 + 0.06 * F64(i % 10)), side * (0.56 + 0.07 * F64(i / 10)))
-  })
-}
-
-pub fn shows_sand(tab: BrowserTab, picture: Str) -> Bool {
-  wait(1s)
-  colors_in(tab, picture).any(is_warm)
-}
-
-// Opens the page on a touch screen, with reduced motion so that a new pinch is painted at once.
-pub fn open_by_touch(width: Int, height: Int) -> BrowserTab {
-  tab = open_blank_tab()
-  tab.add_touch_screen()
-  tab.resize(width, height)
-  tab.set_reduced_motion(true)
-  tab.set_frame_rate(5)
-  tab.visit("/?seed={seed}")
-  tab
-}
-
 pub const sliders: List<Text> = [
   "Grain size", "Variety", "Roundness", "Where coral ends", "Where rock begins",
 ]
 
 pub fn notches(tab: BrowserTab) -> List<Text> { sliders.map(slider => tab.value(slider)) }
+
+// Reads the beach's gauges, and its bar of ingredients.
+pub fn beach_on_card(tab: BrowserTab) -> Recipe {
+  gauges = ["size", "variety", "roundness"].map(property => {
+    label = tab.name_of(css(".mark-{property} h3 + .reading .gauge"))
+    Notch(label.words().list()[1].to_int() else panic("{label} has no notch"))
+  })
+
+  shares = ["coral", "shell"].map(mineral => {
+    style = tab.attribute(css("h3 + .reading .of-{mineral}"), "style") else panic("no style")
+    percent = style.cut('%').0.cut(':').1?.trim().to_int() else panic("{style} has no width")
+    Notch(percent / 5)
+  })
+
+  blend = Blend { coral: shares[0], shell: shares[1] }
+  Recipe { size: gauges[0], variety: gauges[1], roundness: gauges[2], blend }
+}
 
 // How far down the page is scrolled.
 pub fn scrolled(tab: BrowserTab) -> F64 { -tab.bounding_box(css("html")).y }

@@ -1,7 +1,8 @@
 import test_tabs { BrowserTab, css, wait }
 import ./canvas_helpers { expect_grains, expect_loupe_of, in_loupe }
 import ./helpers {
-  check_try, glimpse, mix_and_sieve, open_game, seed, set_dials, sieve_untouched, turtle_notch,
+  check_try, leave_card, mix_and_sieve, open_game, pass_beaches, seed, set_dials, sieve_untouched,
+  start_sieving, turtle_notch,
 }
 import ./recipe { Blend, Recipe }
 import ./walk { Walk }
@@ -13,22 +14,18 @@ fn numbers(tab: BrowserTab, selector: Str) -> List<Int> {
   tab.texts(css(selector)).map(text => text.to_int() else panic("{text} isn't a number"))
 }
 
-// Leaves the dials alone at each beach that's left, and returns the points on each one's card.
-fn amble(tab: BrowserTab, beaches: Int) -> List<List<Int>> {
-  List.filled_by(beaches, i => {
-    sieve_untouched(tab)
-    points = numbers(tab, ".points")
-    tab.click(if i == beaches - 1 { "Open the logbook" } else { "Next beach" })
-    points
-  })
-}
-
 test "the logbook has each beach's card, and adds them up" {
   set_time_limit(120s)
   tab = open_game()
   mix_and_sieve(tab, turtle_notch)
   tab.click("Next beach")
-  cards: List<List<Int>> = [[100, 100, 100, 100]] + amble(tab, 4)
+  var cards: List<List<Int>> = [[100, 100, 100, 100]]
+  for _ in 2..=5 {
+    sieve_untouched(tab)
+    cards.push(numbers(tab, ".points"))
+    leave_card(tab)
+  }
+
   totals = cards.map(card => card.sum() / 4)
   names = ["Turtle Notch", "Cowrie Cove", "Frigate Spit", "Urchin Gap", "Manta Landing"]
 
@@ -54,7 +51,7 @@ test "each row of the logbook shows every grain of that beach, and then of the p
   tab = open_game()
   mix_and_sieve(tab, turtle_notch)
   tab.click("Next beach")
-  _ = amble(tab, 4)
+  pass_beaches(tab, 4)
 
   var walk = Walk(seed)
   follow_dials(edit walk, turtle_notch)
@@ -78,18 +75,15 @@ test "a worse walk leaves the best one alone" {
   tab = open_game()
   tab.store(:local, "best-walk", "480")
   tab.reload()
-  _ = amble(tab, 5)
+  pass_beaches(tab, 5)
   expect tab.texts(css(".verdict p")) == ["out of 500. Your best walk is 480."]
 }
 
 test "a walk counts as the best even if the page is left on its last card" {
   set_time_limit(120s)
   tab = open_game()
-  for number in 1..=5 {
-    sieve_untouched(tab)
-    if number < 5 { tab.click("Next beach") }
-  }
-
+  pass_beaches(tab, 4)
+  sieve_untouched(tab)
   total = numbers(tab, ".trail strong").sum()
   tab.reload()
   expect tab.stored(:local, "best-walk") == "{total}"
@@ -117,9 +111,8 @@ fn presses_of_a_walk() -> List<Text> {
 
 test "practice from a row is at that beach, and changes nothing in the logbook but that row's note" {
   set_time_limit(120s)
-  tab = open_game()
-  tab.resize(1280, 800, pixel_ratio: 2.0)
-  _ = amble(tab, 5)
+  tab = open_game(is_sharp: true)
+  pass_beaches(tab, 5)
   rows = tab.texts(css(".logbook tbody tr"))
   summary = tab.texts(css(".scorecard"))
   var walk = after_beaches(Walk(seed), 5)
@@ -168,8 +161,7 @@ test "a best try lasts to the logbook, and is gone when a later walk comes to a 
   tab = open_game()
   tab.set_reduced_motion(true)
   for number in 1..=15 {
-    glimpse(tab)
-    tab.click("Sieve both")
+    start_sieving(tab)
     if number == 1 {
       tab.click("Practice")
       tab.type("Variety", "3")
@@ -187,8 +179,7 @@ test "a best try lasts to the logbook, and is gone when a later walk comes to a 
     }
   }
 
-  glimpse(tab)
-  tab.click("Sieve both")
+  start_sieving(tab)
   expect tab.is_visible("Turtle Notch") and tab.is_visible("Practice")
   expect tab.count(css(".practiced")) == 0
 }
@@ -197,7 +188,7 @@ test "a best try lasts to the logbook, and is gone when a later walk comes to a 
 test "every row's figures, headings, pictures and button show without scrolling sideways" {
   set_time_limit(120s)
   tab = open_game()
-  _ = amble(tab, 5)
+  pass_beaches(tab, 5)
   headings: List<Text> = ["Size", "Variety", "Roundness", "Ingredients", "Score"]
   for width in [320, 390, 768, 769, 844, 993, 1024, 1100, 1280, 1920] {
     for height in [390, 768] {

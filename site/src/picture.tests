@@ -1,22 +1,15 @@
-import test_tabs { BrowserTab, css, wait }
+import test_tabs { css, wait }
 import ./canvas_helpers { expect_loupe_of }
-import ./helpers { glimpse, open_game, seed, set_dials }
+import ./helpers { glimpse, open_game, seed, set_dials, start_sieving }
 import ./recipe { Blend, Recipe }
 import ./walk { Walk }
 import ./walk_helpers { after_beaches, follow_dials }
 
 with test_tabs
 
-// With a fine screen, a small change in a grain's outline is several pixels.
-fn open_sharply() -> BrowserTab {
-  tab = open_game()
-  tab.resize(1280, 800, pixel_ratio: 2.0)
-  tab
-}
-
 test "the loupes show the very grains that are scored" {
   set_time_limit(120s)
-  tab = open_sharply()
+  tab = open_game(is_sharp: true)
   wait(1s)
   expect_loupe_of(tab, css("#picture-mix"), Walk(seed).mix)
   tab.click("Let the wave draw back")
@@ -30,7 +23,7 @@ test "the mix is painted grain for grain at the ends of the dials" {
     Recipe { size: 0, variety: 20, roundness: 20, blend: Blend { coral: 6, shell: 6 } },
     Recipe { size: 20, variety: 20, roundness: 0, blend: Blend { coral: 6, shell: 6 } },
   )
-  tab = open_sharply()
+  tab = open_game(is_sharp: true)
   glimpse(tab)
   set_dials(tab, recipe)
   wait(1s)
@@ -42,9 +35,8 @@ test "the mix is painted grain for grain at the ends of the dials" {
 
 test "the next beach's loupes show its own grains, and none of the last one's" {
   set_time_limit(120s)
-  tab = open_sharply()
-  glimpse(tab)
-  tab.click("Sieve both")
+  tab = open_game(is_sharp: true)
+  start_sieving(tab)
   tab.click("Skip to the score")
   wait(1s)
   tab.click("Next beach")

@@ -1,4 +1,4 @@
-import ./helpers { seed, turtle_notch }
+import ./helpers { seed, set_dials, turtle_notch }
 import ./recipe { middling }
 import ./walk { Walk }
 import ./walk_helpers { after_beaches }

@@ -1,7 +1,7 @@
 import test_tabs { BrowserTab, TestColor, css, role, wait }
-import ./canvas_helpers { expect_grains, expect_loupe_of, in_loupe }
+import ./canvas_helpers { colors_in, expect_grains, expect_loupe_of, in_loupe }
 import ./helpers {
-  check_try, colors_in, glimpse, mix_and_sieve, notches, open_game, seed, set_dials,
+  check_try, mix_and_sieve, notches, open_game, seed, set_dials, sieve_and_practice,
   sieve_untouched, turtle_notch,
 }
 import ./pinch { Pinch }
@@ -30,8 +30,7 @@ test "a beach can't be practiced until it's sieved" {
 
 test "practice opens with the two pinches that were scored, and no wave, timer or points" {
   set_time_limit(120s)
-  tab = open_game()
-  tab.resize(1280, 800, pixel_ratio: 2.0)
+  tab = open_game(is_sharp: true)
   sieve_untouched(tab)
   tab.click("Show the big grains")
   tab.click("Practice")
@@ -54,8 +53,7 @@ test "each turn pours a new mix beside the same beach, and practice always opens
   sieved = Recipe { size: 16, variety: 15, roundness: 12, blend: Blend { coral: 9, shell: 5 } }
   var walk = Walk(seed)
   follow_dials(edit walk, sieved)
-  tab = open_game()
-  tab.resize(1280, 800, pixel_ratio: 2.0)
+  tab = open_game(is_sharp: true)
   mix_and_sieve(tab, sieved)
   card = tab.texts(css(".scorecard"))
   for opening in 0..2 {
@@ -107,8 +105,7 @@ fn practice_once(tab: BrowserTab, dials: Recipe) {
 
 test "a try that beats the counted score is noted on the card, and the walk goes on as it would have" {
   set_time_limit(120s)
-  tab = open_game()
-  tab.resize(1280, 800, pixel_ratio: 2.0)
+  tab = open_game(is_sharp: true)
   sieve_untouched(tab)
   practice_once(tab, middling)
   expect tab.count(css(".practiced")) == 0
@@ -156,8 +153,7 @@ test "the best try outlasts a worse one and a better mix that isn't checked, but
 
 test "a try counts once it's checked, though its card isn't waited for" {
   tab = open_game()
-  sieve_untouched(tab)
-  tab.click("Practice")
+  sieve_and_practice(tab)
   tab.type("Variety", "3")
   for button in ["Check this try", "Back"] { tab.click(button) }
 

@@ -1,5 +1,7 @@
 import test_tabs { BoundingBox, BrowserTab, css, role, wait }
-import ./helpers { glimpse, open_game, set_dials, sieve_untouched }
+import ./helpers {
+  glimpse, open_game, set_dials, sieve_and_practice, sieve_untouched, sliders, start_sieving,
+}
 import ./recipe { Recipe, middling }
 
 with test_tabs
@@ -8,10 +10,6 @@ with test_tabs
 const windows: List<(Int, Int)> = [
   (320, 568), (375, 667), (568, 320), (844, 390), (500, 400), (641, 641), (960, 700), (768, 950),
   (1024, 400),
-]
-
-const dials: List<Text> = [
-  "Grain size", "Variety", "Roundness", "Where coral ends", "Where rock begins",
 ]
 
 fn is_on_screen(box: BoundingBox, width: Int, height: Int) -> Bool {
@@ -78,7 +76,7 @@ test "the whole mix stays in view while each dial is turned, and covers none of 
   tab = open_game()
   tab.resize(width, height)
   glimpse(tab)
-  for dial in dials + dials.reversed() {
+  for dial in sliders + sliders.reversed() {
     tab.press_in(dial, "right")
     (control, mix) = (tab.bounding_box(dial), tab.bounding_box(css("#picture-mix")))
     expect is_on_screen(control, width, height) and is_on_screen(mix, width, height)
@@ -144,8 +142,7 @@ test "wherever a dial can have the focus, before a look or after, the whole mix 
 test "a phone stays on the columns when the last grain has landed" {
   tab = open_game()
   tab.resize(390, 844)
-  glimpse(tab)
-  tab.click("Sieve both")
+  start_sieving(tab)
   wait(6s)
   expect tab.is_visible("Next beach")
   expect is_on_screen(tab.bounding_box(css("#frame-beach")), 390, 844)
@@ -156,8 +153,7 @@ test "the columns, the picked grains and the score are each on the screen when t
   (width, height) = windows[each(0..windows.size)]
   tab = open_game()
   tab.resize(width, height)
-  glimpse(tab)
-  tab.click("Sieve both")
+  start_sieving(tab)
   for time in [2s, 4s] {
     wait(time)
     expect is_on_screen(tab.bounding_box(css("#frame-beach")), width, height)
@@ -176,8 +172,7 @@ test "the columns, the picked grains and the score are each on the screen when t
   }
 
   tab.click("Next beach")
-  glimpse(tab)
-  tab.click("Sieve both")
+  start_sieving(tab)
   tab.click("Skip to the score")
   expect is_on_screen(tab.bounding_box(css(".total")), width, height)
 }
@@ -204,8 +199,7 @@ test "the Score button stays on the screen and off the sand, however far that's 
   set_time_limit(120s)
   tab = open_game()
   tab.set_reduced_motion(true)
-  glimpse(tab)
-  tab.click("Sieve both")
+  start_sieving(tab)
   tab.click(each("Loupes", "By size", "By roundness", "By ingredient"))
 
   // A taller phone has wider columns, and 992 is the widest window that has the button.
@@ -228,8 +222,7 @@ test "with reduced motion, each beach's columns and then the logbook open on the
   tab.resize(width, height)
   tab.set_reduced_motion(true)
   for number in 1..=5 {
-    glimpse(tab)
-    tab.click("Sieve both")
+    start_sieving(tab)
     wait(400ms)
     expect is_on_screen(tab.bounding_box(css("#frame-beach")), width, height)
     tab.click(if number < 5 { "Next beach" } else { "Open the logbook" })
@@ -241,8 +234,7 @@ test "with reduced motion, each beach's columns and then the logbook open on the
 
 test "the score doesn't take the focus from a control that's in use" {
   tab = open_game()
-  glimpse(tab)
-  tab.click("Sieve both")
+  start_sieving(tab)
   wait(2s)
   tab.focus("Give every grain equal room")
   wait(4s)
@@ -255,14 +247,6 @@ test "a small phone held upright keeps the whole mix in view while the ingredien
   glimpse(tab)
   tab.press_in("Where coral ends", "right")
   expect is_on_screen(tab.bounding_box(css("#picture-mix")), 375, 553)
-}
-
-fn open_practice(width: Int, height: Int) -> BrowserTab {
-  tab = open_game()
-  tab.resize(width, height)
-  sieve_untouched(tab)
-  tab.click("Practice")
-  tab
 }
 
 fn expect_both_pinches(tab: BrowserTab, width: Int, height: Int) {
@@ -292,7 +276,9 @@ test "in practice, the dial that has the focus is on the screen with its ring an
   set_time_limit(120s)
   all = windows + [(390, 740), (844, 340), (1280, 800), (540, 320), (992, 641), (1366, 625)]
   (width, height) = all[each(0..all.size)]
-  tab = open_practice(width, height)
+  tab = open_game()
+  tab.resize(width, height)
+  sieve_and_practice(tab)
 
   // These two have no room for the heading over both the loupes and a dial.
   if not [(540, 320), (992, 641)].has((width, height)) {
@@ -326,7 +312,9 @@ test "in practice, the dial that has the focus is on the screen with its ring an
 }
 
 test "in practice, the dial and both pinches stay on the screen as the phone is turned" {
-  tab = open_practice(390, 740)
+  tab = open_game()
+  tab.resize(390, 740)
+  sieve_and_practice(tab)
   tab.focus("Where rock begins")
   for (width, height) in [(844, 340), (390, 740)] {
     tab.resize(width, height)
@@ -336,7 +324,9 @@ test "in practice, the dial and both pinches stay on the screen as the phone is 
 }
 
 test "in practice, a dial that's pressed while it's half off the screen comes into view" {
-  tab = open_practice(844, 340)
+  tab = open_game()
+  tab.resize(844, 340)
+  sieve_and_practice(tab)
   tab.scroll_by(css("#picture-mix"), 0.0, tab.bounding_box("Where coral ends").y - 326.0)
   expect not is_on_screen(tab.bounding_box("Where coral ends"), 844, 340)
   tab.point_at("Where coral ends", 10.0, 7.0)
@@ -349,7 +339,9 @@ test "in practice, a dial that's pressed while it's half off the screen comes in
 test "a checked try's columns are on the screen, and no button covers them however it's scrolled" {
   set_time_limit(120s)
   (width, height) = each((390, 740), (844, 340), (1280, 800))
-  tab = open_practice(width, height)
+  tab = open_game()
+  tab.resize(width, height)
+  sieve_and_practice(tab)
   tab.click("Check this try")
   wait(6s)
   expect is_on_screen(tab.bounding_box(css("#frame-beach")), width, height)

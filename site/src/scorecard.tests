@@ -1,13 +1,8 @@
-import test_tabs { BrowserTab, css, wait }
-import ./helpers { glimpse, mix_and_sieve, open_game, turtle_notch }
+import test_tabs { css, wait }
+import ./helpers { beach_on_card, glimpse, mix_and_sieve, open_game, turtle_notch }
 import ./recipe { middling }
 
 with test_tabs
-
-fn beach_notch(tab: BrowserTab, property: Property) -> Int {
-  label = tab.name_of(css(".mark-{property.name} h3 + .reading .gauge"))
-  label.words().list()[1].to_int() else panic("{label} has no notch")
-}
 
 test "the card shows both samples' measures, and the points that their gaps earn" {
   tab = open_game()
@@ -27,7 +22,7 @@ test "the card shows both samples' measures, and the points that their gaps earn
   expect tab.texts(css(".points")) == ["34", "23", "78", "67"]
   expect tab.texts(css(".total")) == ["50"] and tab.is_visible("From another ocean")
   expect tab.texts(css(".trail strong")) == ["50"]
-  expect beach_notch(tab, :size) == 16
+  expect beach_on_card(tab) == turtle_notch
   expect tab.name_of(css(".mark-roundness .reading + .reading .gauge")) == "Notch 5 of 20"
 }
 
@@ -66,8 +61,9 @@ test "the next beach differs most in the property that the card names" {
   expect tab.is_visible("Cowrie Cove") and tab.value("Grain size") == "10"
   expect tab.value("Where coral ends") == "7" and tab.value("Where rock begins") == "13"
   mix_and_sieve(tab, middling)
-  expect (beach_notch(tab, :roundness) - 3).abs() >= 7
-  expect (beach_notch(tab, :size) - 16).abs() <= 4 and (beach_notch(tab, :variety) - 3).abs() <= 4
+  beach = beach_on_card(tab)
+  expect (beach.roundness - 3).abs() >= 7
+  expect (beach.size - 16).abs() <= 4 and (beach.variety - 3).abs() <= 4
 }
 
 test "a double click on Sieve scores the beach once, and stays on it" {

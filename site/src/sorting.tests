@@ -1,6 +1,6 @@
 import test_tabs { BrowserTab, css, wait }
-import ./canvas_helpers { expect_grains, expect_no_other_grains, in_loupe }
-import ./helpers { glimpse, is_warm, mix_and_sieve, open_game, seed }
+import ./canvas_helpers { expect_grains, expect_no_other_grains, in_loupe, is_warm }
+import ./helpers { mix_and_sieve, open_game, seed, start_sieving }
 import ./layout { Pose }
 import ./outline { Point }
 import ./piles { pile_both }
@@ -96,8 +96,7 @@ test "every grain of both samples is painted in the columns, over the count that
   var walk = Walk(seed)
   follow_dials(edit walk, recipe)
 
-  tab = open_game()
-  tab.resize(1280, 800, pixel_ratio: 2.0)
+  tab = open_game(is_sharp: true)
   mix_and_sieve(tab, recipe)
   if weighing == :count { tab.click("Give every grain equal room") }
   for (tray, sieve) in [
@@ -145,8 +144,7 @@ test "with equal room, the beach's shares are ruled across the player's tubes" {
 
 test "the score waits for the sieves, unless they're skipped" {
   tab = open_game()
-  glimpse(tab)
-  tab.click("Sieve both")
+  start_sieving(tab)
   wait(3s)
   expect tab.count(css(".total")) == 0 and tab.count(css(".trail strong")) == 0
   tab.click("Skip to the score")
@@ -155,8 +153,7 @@ test "the score waits for the sieves, unless they're skipped" {
 
 test "leaving before the sieves start doesn't sieve the next beach" {
   tab = open_game()
-  glimpse(tab)
-  tab.click("Sieve both")
+  start_sieving(tab)
   tab.click("Skip to the score")
   expect tab.count(css(".tubes")) == 2
   tab.click("Next beach")
@@ -168,8 +165,7 @@ test "leaving before the sieves start doesn't sieve the next beach" {
 test "with reduced motion, the columns are there at once" {
   tab = open_game()
   tab.set_reduced_motion(true)
-  glimpse(tab)
-  tab.click("Sieve both")
+  start_sieving(tab)
   wait(500ms)
   expect tab.texts(css(".total")) == ["36"] and warm_points(tab, 3, 7) > 0
 }

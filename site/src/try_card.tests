@@ -1,7 +1,8 @@
 import test_tabs { BrowserTab, css, wait }
 import ./canvas_helpers { expect_grains, in_loupe }
 import ./helpers {
-  check_try, mix_and_sieve, open_game, seed, set_dials, sieve_untouched, turtle_notch,
+  check_try, mix_and_sieve, open_game, seed, set_dials, sieve_and_practice, sieve_untouched,
+  turtle_notch,
 }
 import ./piles { pile_both }
 import ./recipe { Blend, Recipe, middling }
@@ -9,13 +10,6 @@ import ./walk { Walk }
 import ./walk_helpers { after_beaches }
 
 with test_tabs
-
-fn open_practice(start: Int = seed) -> BrowserTab {
-  tab = open_game(start: start)
-  sieve_untouched(tab)
-  tab.click("Practice")
-  tab
-}
 
 fn score_and_hint(tab: BrowserTab) -> List<Text> { tab.texts(css(".total, .advice")) }
 
@@ -31,7 +25,8 @@ fn try_again(tab: BrowserTab, dials: Recipe) {
 }
 
 test "the mix that counted scores the same again, and its card has no forecast, notch or measure" {
-  tab = open_practice()
+  tab = open_game()
+  sieve_and_practice(tab)
   check_try(tab)
   expect tab.texts(css(".scorecard :is(.total, h2, p, li, button)")) == [
     "36",
@@ -51,7 +46,8 @@ test "the mix that counted scores the same again, and its card has no forecast, 
 
 test "following the hints gets to the very same sand, and the last six tries are listed" {
   set_time_limit(120s)
-  tab = open_practice()
+  tab = open_game()
+  sieve_and_practice(tab)
   check_try(tab)
   for button in ["Back", "Practice"] { tab.click(button) }
 
@@ -103,7 +99,8 @@ test "a try has its own columns and notes, and can lose points or overshoot a di
 }
 
 test "of two ingredients that are equally far over, the hint names coral" {
-  tab = open_practice(start: 11)
+  tab = open_game(start: 11)
+  sieve_and_practice(tab)
   set_dials(tab, Recipe {
     size: 13,
     variety: 13,
@@ -122,8 +119,8 @@ test "the pinches on show are the ones that are sieved, and Adjust brings them b
   practice.set_dials(Recipe { ..middling, size: 14 })
   (beach, mix) = (css("#picture-beach"), css("#picture-mix"))
 
-  tab = open_practice()
-  tab.resize(1280, 800, pixel_ratio: 2.0)
+  tab = open_game(is_sharp: true)
+  sieve_and_practice(tab)
   tab.type("Grain size", "14")
   wait(1s)
   expect_grains(tab, mix, practice.mix.grains, in_loupe(practice.mix))
@@ -155,7 +152,8 @@ test "going back while a try is in the sieves leaves the card's samples alone" {
 }
 
 test "a double click on Check makes one try" {
-  tab = open_practice()
+  tab = open_game()
+  sieve_and_practice(tab)
   tab.double_click("Check this try")
   wait(6s)
   expect run(tab) == "Counted 36. Tries: 36"
