@@ -1,6 +1,7 @@
 // A second press where "Skip to the score" or "Open the logbook" just was.
 import test_tabs { BoundingBox, BrowserTab, css, wait }
-import ./helpers { open_by_touch, pass_beaches, scrolled, start_sieving, stroke }
+import ./helpers { open_by_touch, pass_beaches, start_sieving }
+import ./window_helpers { scrolled, stroke }
 
 with test_tabs
 

@@ -101,6 +101,10 @@ pub const sliders: List<Text> = [
 
 pub fn notches(tab: BrowserTab) -> List<Text> { sliders.map(slider => tab.value(slider)) }
 
+pub fn notch_of(tab: BrowserTab, slider: Str) -> Int {
+  tab.value(slider).to_int() else panic("{slider} has no notch")
+}
+
 // Reads the beach's gauges, and its bar of ingredients.
 pub fn beach_on_card(tab: BrowserTab) -> Recipe {
   gauges = ["size", "variety", "roundness"].map(property => {
@@ -116,20 +120,4 @@ pub fn beach_on_card(tab: BrowserTab) -> Recipe {
 
   blend = Blend { coral: shares[0], shell: shares[1] }
   Recipe { size: gauges[0], variety: gauges[1], roundness: gauges[2], blend }
-}
-
-// How far down the page is scrolled.
-pub fn scrolled(tab: BrowserTab) -> F64 { -tab.bounding_box(css("html")).y }
-
-// Puts a finger on a point of the window, slides it by each of these moves, and lifts it.
-pub fn stroke(tab: BrowserTab, from: (F64, F64), moves: [(F64, F64)]) {
-  var x = from.0, y = from.1
-  tab.finger_down(css("html"), x, y + scrolled(tab))
-  for (right, down) in moves {
-    x += right
-    y += down
-    tab.finger_move(css("html"), x, y + scrolled(tab))
-  }
-
-  tab.finger_up()
 }

@@ -7,6 +7,7 @@ import ./helpers {
 import ./recipe { Blend, Recipe }
 import ./walk { Walk }
 import ./walk_helpers { after_beaches, follow_dials }
+import ./window_helpers { is_on_screen }
 
 with test_tabs
 
@@ -217,5 +218,26 @@ test "every row's figures, headings, pictures and button show without scrolling 
         picture.width >= 72.0 and (picture.width - picture.height).abs() < 0.5
       })
     }
+  }
+}
+
+test "the logbook shows each row's Practice without scrolling sideways, and Back finds that row" {
+  set_time_limit(120s)
+  tab = open_game()
+  for way_on in List.filled(4, "Next beach") + ["Open the logbook"] {
+    sieve_untouched(tab)
+    expect not tab.overflows_horizontally(css(".scorecard, .scorecard button"))
+    tab.click(way_on)
+  }
+
+  for (width, height) in [(390, 740), (320, 568), (844, 340), (1024, 700)] {
+    tab.resize(width, height)
+    tab.scroll_by(css("main"), 0.0, -5000.0)
+    buttons = tab.bounding_boxes(css(".logbook button"))
+    expect buttons.size == 5 and buttons.all(box => 0.0 <= box.x <= F64(width) - box.width)
+    expect not tab.overflows_horizontally(css("html"))
+    for button in ["Practice at Manta Landing", "Back"] { tab.click(button) }
+
+    expect is_on_screen(tab.bounding_box("Practice at Manta Landing"), width, height)
   }
 }

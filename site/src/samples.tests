@@ -1,20 +1,10 @@
-import test_tabs { BoundingBox, BrowserTab, css, role, wait }
-import ./helpers {
-  glimpse, open_game, set_dials, sieve_and_practice, sieve_untouched, sliders, start_sieving,
-}
-import ./recipe { Recipe, middling }
+// How the loupes fit each window, during a look and while the walk's mix is made.
+import test_tabs { BrowserTab, css, role, wait }
+import ./canvas_helpers { shows_sand }
+import ./helpers { glimpse, open_game, sliders }
+import ./window_helpers { is_on_screen, windows }
 
 with test_tabs
-
-// Phones either way up, parts of a laptop's screen, a tablet and a short desktop window.
-const windows: List<(Int, Int)> = [
-  (320, 568), (375, 667), (568, 320), (844, 390), (500, 400), (641, 641), (960, 700), (768, 950),
-  (1024, 400),
-]
-
-fn is_on_screen(box: BoundingBox, width: Int, height: Int) -> Bool {
-  0.0 <= box.x <= F64(width) - box.width and 0.0 <= box.y <= F64(height) - box.height
-}
 
 fn expect_whole_look(tab: BrowserTab, width: Int, height: Int) {
   wait(400ms)
@@ -139,108 +129,6 @@ test "wherever a dial can have the focus, before a look or after, the whole mix 
   }
 }
 
-test "a phone stays on the columns when the last grain has landed" {
-  tab = open_game()
-  tab.resize(390, 844)
-  start_sieving(tab)
-  wait(6s)
-  expect tab.is_visible("Next beach")
-  expect is_on_screen(tab.bounding_box(css("#frame-beach")), 390, 844)
-}
-
-test "the columns, the picked grains and the score are each on the screen when they're asked for" {
-  set_time_limit(120s)
-  (width, height) = windows[each(0..windows.size)]
-  tab = open_game()
-  tab.resize(width, height)
-  start_sieving(tab)
-  for time in [2s, 4s] {
-    wait(time)
-    expect is_on_screen(tab.bounding_box(css("#frame-beach")), width, height)
-  }
-
-  expect tab.is_focused(role(:region, "Score")) and not tab.overflows_horizontally(css(".tubes li"))
-  if width <= 992 {
-    expect is_on_screen(tab.bounding_box("Score ↓"), width, height)
-    tab.click("Score ↓")
-    expect is_on_screen(tab.bounding_box(css(".total")), width, height)
-  }
-
-  for button in ["Show the big grains", "Show the bright grains"] {
-    tab.click(button)
-    expect is_on_screen(tab.bounding_box(css("#frame-beach")), width, height)
-  }
-
-  tab.click("Next beach")
-  start_sieving(tab)
-  tab.click("Skip to the score")
-  expect is_on_screen(tab.bounding_box(css(".total")), width, height)
-}
-
-fn expect_score_button_beside_sand(tab: BrowserTab, width: Int, height: Int) {
-  button = tab.bounding_box("Score ↓")
-  expect is_on_screen(button, width, height)
-  boxes = tab.bounding_boxes(css(".sample canvas, .tubes li, .tally"))
-  expect boxes.size >= 2 and boxes.filter(box => box.overlaps(button)).is_empty()
-}
-
-test "a phone's Score button is clear of the mix's last column" {
-  tab = open_game()
-  tab.resize(390, 740)
-  glimpse(tab)
-  set_dials(tab, Recipe { ..middling, size: 16, variety: 15 })
-  tab.click("Sieve both")
-  wait(6s)
-  expect is_on_screen(tab.bounding_box(css("#frame-beach")), 390, 740)
-  expect_score_button_beside_sand(tab, 390, 740)
-}
-
-test "the Score button stays on the screen and off the sand, however far that's scrolled" {
-  set_time_limit(120s)
-  tab = open_game()
-  tab.set_reduced_motion(true)
-  start_sieving(tab)
-  tab.click(each("Loupes", "By size", "By roundness", "By ingredient"))
-
-  // A taller phone has wider columns, and 992 is the widest window that has the button.
-  for (width, height) in windows.filter(window => window.0 <= 992) + [(412, 915), (992, 641)] {
-    tab.resize(width, height)
-    tab.scroll_by(css("main"), 0.0, -5000.0)
-    for _ in 0..4 {
-      expect_score_button_beside_sand(tab, width, height)
-      tab.scroll_by("Score ↓", 0.0, tab.bounding_box(css(".samples")).height / 4.0)
-    }
-
-    expect not tab.overflows_horizontally(css("html, .samples"))
-  }
-}
-
-test "with reduced motion, each beach's columns and then the logbook open on the screen" {
-  set_time_limit(120s)
-  (width, height) = each((375, 667), (844, 390))
-  tab = open_game()
-  tab.resize(width, height)
-  tab.set_reduced_motion(true)
-  for number in 1..=5 {
-    start_sieving(tab)
-    wait(400ms)
-    expect is_on_screen(tab.bounding_box(css("#frame-beach")), width, height)
-    tab.click(if number < 5 { "Next beach" } else { "Open the logbook" })
-  }
-
-  expect is_on_screen(tab.bounding_box(css(".logbook tbody tr:first-child")), width, height)
-  expect tab.is_focused(role(:region, "Your walk"))
-}
-
-test "the score doesn't take the focus from a control that's in use" {
-  tab = open_game()
-  start_sieving(tab)
-  wait(2s)
-  tab.focus("Give every grain equal room")
-  wait(4s)
-  expect tab.is_visible("Next beach") and tab.is_focused("Give every grain equal room")
-}
-
 test "a small phone held upright keeps the whole mix in view while the ingredients are set" {
   tab = open_game()
   tab.resize(375, 553)
@@ -249,133 +137,18 @@ test "a small phone held upright keeps the whole mix in view while the ingredien
   expect is_on_screen(tab.bounding_box(css("#picture-mix")), 375, 553)
 }
 
-fn expect_both_pinches(tab: BrowserTab, width: Int, height: Int) {
-  (beach, mix) = (tab.bounding_box(css("#picture-beach")), tab.bounding_box(css("#picture-mix")))
-  expect is_on_screen(beach, width, height) and is_on_screen(mix, width, height)
-  expect (beach.width - mix.width).abs() < 0.1 and not beach.overlaps(mix)
-
-  // Shrinking them to specks would fit them too.
-  expect beach.width >= min(0.2 * F64(width), 0.5 * F64(height))
-}
-
-// The ring reaches 4 pixels beyond the dial, as site/test/focus_ring.py finds.
-fn expect_dial_and_both_pinches(tab: BrowserTab, width: Int, height: Int) {
-  dial = tab.bounding_box(css(".dials :focus"))
-  ring = BoundingBox {
-    x: dial.x - 4.0,
-    y: dial.y - 4.0,
-    width: dial.width + 8.0,
-    height: dial.height + 8.0,
-  }
-
-  expect is_on_screen(ring, width, height) and not ring.overlaps(tab.bounding_box(css(".tray")))
-  expect_both_pinches(tab, width, height)
-}
-
-test "in practice, the dial that has the focus is on the screen with its ring and both pinches" {
-  set_time_limit(120s)
-  all = windows + [(390, 740), (844, 340), (1280, 800), (540, 320), (992, 641), (1366, 625)]
-  (width, height) = all[each(0..all.size)]
+test "a phone shows one loupe at a time, both at one size, and nothing spills sideways" {
   tab = open_game()
-  tab.resize(width, height)
-  sieve_and_practice(tab)
-
-  // These two have no room for the heading over both the loupes and a dial.
-  if not [(540, 320), (992, 641)].has((width, height)) {
-    for words in [css("h1"), css("hgroup p"), "Back"] {
-      expect is_on_screen(tab.bounding_box(words), width, height)
-    }
-  }
-
-  for key in List.filled(4, "tab") + List.filled(4, "shift+tab") {
-    expect_dial_and_both_pinches(tab, width, height)
-    tab.press(key)
-  }
-
-  expect_dial_and_both_pinches(tab, width, height)
-  expect not tab.overflows_horizontally(css("html, .panel, .samples"))
-
-  // Scrolling by hand can hide the dial, but only until it's turned.
-  for (dial, distance) in [("Grain size", 5000.0), ("Where rock begins", -5000.0)] {
-    tab.focus(dial)
-    tab.scroll_by(css("#picture-mix"), 0.0, distance)
-    expect_both_pinches(tab, width, height)
-    tab.press("right")
-    expect_dial_and_both_pinches(tab, width, height)
-  }
-
-  for button in ["Check this try", "Skip to the score", "Adjust"] { tab.click(button) }
-
-  expect_dial_and_both_pinches(tab, width, height)
-  tab.click("Back")
-  expect is_on_screen(tab.bounding_box("Practice"), width, height)
-}
-
-test "in practice, the dial and both pinches stay on the screen as the phone is turned" {
-  tab = open_game()
-  tab.resize(390, 740)
-  sieve_and_practice(tab)
-  tab.focus("Where rock begins")
-  for (width, height) in [(844, 340), (390, 740)] {
-    tab.resize(width, height)
-    wait(400ms)
-    expect_dial_and_both_pinches(tab, width, height)
-  }
-}
-
-test "in practice, a dial that's pressed while it's half off the screen comes into view" {
-  tab = open_game()
-  tab.resize(844, 340)
-  sieve_and_practice(tab)
-  tab.scroll_by(css("#picture-mix"), 0.0, tab.bounding_box("Where coral ends").y - 326.0)
-  expect not is_on_screen(tab.bounding_box("Where coral ends"), 844, 340)
-  tab.point_at("Where coral ends", 10.0, 7.0)
-  tab.pointer_down()
-  tab.pointer_up()
-  expect tab.is_focused("Where coral ends")
-  expect_dial_and_both_pinches(tab, 844, 340)
-}
-
-test "a checked try's columns are on the screen, and no button covers them however it's scrolled" {
-  set_time_limit(120s)
-  (width, height) = each((390, 740), (844, 340), (1280, 800))
-  tab = open_game()
-  tab.resize(width, height)
-  sieve_and_practice(tab)
-  tab.click("Check this try")
-  wait(6s)
-  expect is_on_screen(tab.bounding_box(css("#frame-beach")), width, height)
-  expect tab.is_focused(role(:region, "Score"))
-  tab.scroll_by(css("main"), 0.0, -5000.0)
-  for _ in 0..5 {
-    sand = tab.bounding_boxes(css(".sample canvas, .tubes li, .tally"))
-    buttons = tab.bounding_boxes(css("button"))
-    expect sand.size == 18 and buttons.size >= 8
-    expect not buttons.any(button => sand.any(box => box.overlaps(button)))
-    tab.scroll_by(css("main"), 0.0, tab.bounding_box(css(".samples")).height / 4.0)
-  }
-
-  if width <= 992 { tab.click("Score ↓") }
-  expect is_on_screen(tab.bounding_box(css(".total")), width, height)
-}
-
-test "the logbook shows each row's Practice without scrolling sideways, and Back finds that row" {
-  set_time_limit(120s)
-  tab = open_game()
-  for way_on in List.filled(4, "Next beach") + ["Open the logbook"] {
-    sieve_untouched(tab)
-    expect not tab.overflows_horizontally(css(".scorecard, .scorecard button"))
-    tab.click(way_on)
-  }
-
-  for (width, height) in [(390, 740), (320, 568), (844, 340), (1024, 700)] {
-    tab.resize(width, height)
-    tab.scroll_by(css("main"), 0.0, -5000.0)
-    buttons = tab.bounding_boxes(css(".logbook button"))
-    expect buttons.size == 5 and buttons.all(box => 0.0 <= box.x <= F64(width) - box.width)
-    expect not tab.overflows_horizontally(css("html"))
-    for button in ["Practice at Manta Landing", "Back"] { tab.click(button) }
-
-    expect is_on_screen(tab.bounding_box("Practice at Manta Landing"), width, height)
-  }
+  tab.resize(360, 740)
+  tab.click("Let the wave draw back")
+  expect not tab.is_visible(css("#picture-mix"))
+  seen_at = tab.bounding_box(css("#picture-beach")).width
+  tab.click("Seen enough")
+  expect not tab.is_visible(css("#picture-beach")) and shows_sand(tab, css("#picture-mix"))
+  expect tab.bounding_box(css("#picture-mix")).width == seen_at
+  expect not tab.overflows_horizontally(css("html"))
+  tab.click("Sieve both")
+  tab.click("Skip to the score")
+  expect tab.is_visible(css("#picture-beach")) and tab.is_visible(css("#picture-mix"))
+  expect not tab.overflows_horizontally(css("html"))
 }

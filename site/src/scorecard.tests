@@ -1,5 +1,5 @@
 import test_tabs { css, wait }
-import ./helpers { beach_on_card, glimpse, mix_and_sieve, open_game, turtle_notch }
+import ./helpers { beach_on_card, glimpse, mix_and_sieve, open_game, start_sieving, turtle_notch }
 import ./recipe { middling }
 
 with test_tabs
@@ -72,4 +72,13 @@ test "a double click on Sieve scores the beach once, and stays on it" {
   tab.double_click("Sieve both")
   wait(6s)
   expect tab.texts(css(".trail strong")) == ["36"] and tab.is_visible("Next beach")
+}
+
+test "the score doesn't take the focus from a control that's in use" {
+  tab = open_game()
+  start_sieving(tab)
+  wait(2s)
+  tab.focus("Give every grain equal room")
+  wait(4s)
+  expect tab.is_visible("Next beach") and tab.is_focused("Give every grain equal room")
 }
