@@ -118,3 +118,17 @@ test "a press works at once beside the place, or after a key, and on it after a 
   press_at(tab, target, false)
   expect tab.is_visible("Cowrie Cove")
 }
+
+test "when Skip to the score goes away by itself, a tap where it was works at once" {
+  tab = open_by_touch(390, 664, reduces_motion: false)
+  start_sieving(tab)
+  wait(5s)
+  tab.scroll_by(css("main"), 0.0, 5000.0)
+  spot = point_in(tab.bounding_box("Skip to the score"), 0.8, 0.8)
+  wait(600ms)
+  expect not tab.is_visible("Skip to the score")
+  tab.scroll_by(css("main"), 0.0, tab.bounding_box("Next beach").y + 20.0 - spot.1)
+  expect is_at(tab, "Next beach", spot)
+  stroke(tab, spot, [])
+  expect tab.is_visible("Cowrie Cove")
+}

@@ -129,6 +129,17 @@ test "on a beach that's nearly all shell, no bright grains stood out" {
   ]
 }
 
+test "on a beach that's all rock, the note says that it had no shell" {
+  set_time_limit(120s)
+  tab = open_game(start: 153)
+  pass_beaches(tab, 3)
+  sieve_untouched(tab)
+  expect tab.is_visible("Nautilus Inlet") and tab.texts(css(".total")) == ["48"]
+  expect tab.texts(css(".mark-ingredients .measure"))[0] == "coral 0%, shell 0%, rock 100%"
+  expect note_on(tab, :bright)
+    == ["No bright grains stood out", "The beach had no shell. Your mix was 30% shell."]
+}
+
 test "showing the bright grains dims the rest, until it's turned off or the beach is left" {
   tab = open_game()
   mix_and_sieve(tab, Recipe { ..turtle_notch, blend: Blend { coral: 20, shell: 0 } })

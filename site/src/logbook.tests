@@ -43,6 +43,21 @@ test "the logbook has each beach's card, and adds them up" {
   expect tab.stored(:local, "best-walk") == "{totals.sum()}"
 }
 
+test "the logbook ranks the walk by its total" {
+  set_time_limit(120s)
+  (start, total, words) = each((7, "184", "Day tripper"), (23, "301", "Keen paddler"))
+  tab = open_game(start: start)
+  pass_beaches(tab, 5)
+  expect tab.texts(css(".verdict :is(.total, h2)")) == [total, words]
+}
+
+test "the rank changes at 300, 375 and 450" {
+  expect rank(299) == "Day tripper"
+  for total in [300, 374] { expect rank(total) == "Keen paddler" }
+  for total in [375, 449] { expect rank(total) == "Seasoned beachcomber" }
+  for total in [450, 500] { expect rank(total) == "Honorary parrotfish" }
+}
+
 fn thumbnail(row: Int, place: Int) -> Text {
   css(".logbook tbody tr:nth-child({row + 1}) canvas:nth-child({place + 1})")
 }

@@ -33,6 +33,25 @@ test "the beach's own dials score 100" {
   expect tab.is_visible("The very same sand")
 }
 
+test "the verdict changes at 90, 75 and 60" {
+  set_time_limit(120s)
+  (dials, total, words) = each(
+    (
+      Recipe { ..turtle_notch, size: 19, blend: Blend { coral: 4, shell: 8 } },
+      "90",
+      "A parrotfish couldn't tell",
+    ),
+    (Recipe { ..turtle_notch, roundness: 7 }, "89", "From just along the shore"),
+    (Recipe { ..turtle_notch, roundness: 12 }, "75", "From just along the shore"),
+    (Recipe { ..turtle_notch, variety: 4, roundness: 11 }, "74", "The same island, at least"),
+    (Recipe { ..turtle_notch, variety: 8, roundness: 12 }, "60", "The same island, at least"),
+    (Recipe { ..turtle_notch, size: 8, variety: 9 }, "59", "From another ocean"),
+  )
+  tab = open_game()
+  mix_and_sieve(tab, dials)
+  expect tab.texts(css(".verdict :is(.total, h2)")) == [total, words]
+}
+
 test "both ends of every dial can be reached" {
   set_time_limit(120s)
   (notch, blend, shares) = each(
@@ -64,6 +83,13 @@ test "the next beach differs most in the property that the card names" {
   beach = beach_on_card(tab)
   expect (beach.roundness - 3).abs() >= 7
   expect (beach.size - 16).abs() <= 4 and (beach.variety - 3).abs() <= 4
+}
+
+test "after the right mix, the forecast is the first dial, since nothing was missed" {
+  tab = open_game()
+  mix_and_sieve(tab, turtle_notch)
+  expect tab.texts(css(".forecast"))
+    == ["Cowrie Cove will differ most in grain size, since you missed nothing at Turtle Notch."]
 }
 
 test "a double click on Sieve scores the beach once, and stays on it" {

@@ -1,6 +1,6 @@
-import test_tabs { BrowserTab, css, wait }
+import test_tabs { BrowserTab, css, role, wait }
 import ./canvas_helpers { expect_grains, expect_no_other_grains, in_loupe, is_warm }
-import ./helpers { mix_and_sieve, open_game, seed, start_sieving }
+import ./helpers { mix_and_sieve, open_game, seed, sieve_untouched, start_sieving }
 import ./layout { Pose }
 import ./outline { Point }
 import ./piles { pile_both }
@@ -55,6 +55,38 @@ test "the size columns count the grains that their labels describe" {
   limits = [0, 350, 500, 700, 1000, 1400, 2000, 9999]
   expect counts(tab, "mix")
     == List.filled_by(7, i => widths.count(width => limits[i] <= width < limits[i + 1]))
+}
+
+test "a column's share is rounded, but one that has a grain never reads 0%" {
+  tab = open_game()
+  mix_and_sieve(tab, Recipe { ..middling, size: 5 })
+  expect tab.texts(css(".mix .tally strong")) == ["286 grains"]
+  expect counts(tab, "mix") == [2, 119, 100, 52, 12, 1, 0]
+  expect tab.texts(css(".mix .tubes small")) == ["1%", "42%", "35%", "18%", "4%", "<1%", "0%"]
+}
+
+test "the caption follows the tabs and the switch, and both start afresh at the next beach" {
+  set_time_limit(120s)
+  (caption, switch) = (role(:tabpanel), "Give every grain equal room")
+  tab = open_game()
+  sieve_untouched(tab)
+  expect tab.texts(caption)
+    == ["These columns are piled as the eye weighs them, where one big grain outweighs many small."]
+
+  tab.click(switch)
+  expect tab.texts(caption)
+    == ["These columns are piled as the score weighs them, by each one's share of the grains."]
+  tab.click("Loupes")
+  expect tab.texts(caption) == ["These are the two pinches that were scored, just as you saw them."]
+  expect tab.is_checked(switch) and tab.is_disabled(switch)
+
+  for button in ["By roundness", "Next beach"] { tab.click(button) }
+
+  // Skipping would choose the size columns itself.
+  start_sieving(tab)
+  wait(6s)
+  expect tab.texts(css("[role=tab][aria-selected=true]")) == ["By size"]
+  expect not tab.is_checked(switch) and not tab.is_disabled(switch)
 }
 
 test "grains are drawn in the tube that counts them, and in no other" {
