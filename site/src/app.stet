@@ -8,7 +8,9 @@ import ./practice_bench { PracticeBench, PracticeHeader }
 import ./practicing
 import ./samples { Samples }
 import ./scorecard { Scorecard }
+import ./scrolling
 import ./sorting { Sifting, Sorting }
+import ./tray
 import ./try_card { TryCard }
 import ./walk { Walk, beach_count }
 import ./wipes
@@ -47,7 +49,7 @@ view WalkScreen() {
     if game.walk.stage == :home { <Logbook/> } else { <Tray/> }
     match game.walk.stage {
       :arriving | :looking | :mixing => <Workbench/>
-      :sieved if game.sift.running => <Sifting/>
+      :sieved if tray.sift.running => <Sifting/>
       :sieved => <Scorecard/>
       :home => <Summary/>
     }
@@ -60,7 +62,7 @@ view PracticeScreen(practice: Practice) {
     <Tray/>
     if not practice.is_checked {
       <PracticeBench/>
-    } else if game.sift.running {
+    } else if tray.sift.running {
       <Sifting/>
     } else {
       <TryCard practice={practice}/>
@@ -73,9 +75,9 @@ view Tray() {
     <Samples/>
     if game.stage == :sieved {
       <Sorting/>
-      if not game.sift.running {
+      if not tray.sift.running {
         <Findings/>
-        <button class="primary to-score" on.click={game.scroll_to_score()}>"Score ↓"</button>
+        <button class="primary to-score" on.click={scrolling.to_score()}>"Score ↓"</button>
       }
     } else if practicing.current is none {
       <FieldGuide/>
@@ -90,7 +92,7 @@ view Trail() {
     for number in 1..=beach_count {
       is_here = number == game.walk.beach_number()
       <li class.here={is_here}>
-        if game.walk.visits.get(number - 1) is some(visit) and not (is_here and game.sift.running) {
+        if game.walk.visits.get(number - 1) is some(visit) and not (is_here and tray.sift.running) {
           <strong>"{visit.score().total()}"</strong>
         }
       </li>

@@ -2,6 +2,7 @@
 import ./game
 import ./lures { Finding, Lure, examine, is_variety_out }
 import ./texture { Texture, measure }
+import ./tray
 
 fn heading(finding: Finding) -> Text {
   grains = match finding.suspects {
@@ -55,8 +56,8 @@ pub view Findings() {
         <button
           class="small"
           aria-label="Show the {lure.name} grains"
-          aria-pressed={game.spotlight == finding.suspects}
-          on.click={game.toggle_spotlight(finding.suspects)}
+          aria-pressed={tray.display.spotlight == finding.suspects}
+          on.click={tray.toggle_spotlight(finding.suspects)}
         >
           "Show"
         </button>

@@ -1,23 +1,14 @@
 // The page's state, and what the controls do to it.
 import router
 import storage
-import ./lures { Suspects }
-import ./piles { Weighing, pile_both }
+import ./piles { pile_both }
 import ./practicing
 import ./recipe { Recipe }
-import ./scene { Scene, sift_seconds }
-import ./sieve { Sieve }
+import ./scene { Scene }
+import ./tray
 import ./walk { Stage, Walk, beach_count }
 
 pub type Side = beach | mix
-
-// The ways to show a pair of samples.
-pub table Tray | label: Str      | sieve: Sieve? {
-  loupes       | "Loupes"        | none
-  sizes        | "By size"       | some(:width)
-  shapes       | "By roundness"  | some(:roundness)
-  minerals     | "By ingredient" | some(:mineral)
-}
 
 const first_look_seconds = 8
 const second_look_seconds = 4
@@ -27,13 +18,6 @@ pub var walk = Walk(router.query("seed")?.to_int() else Random.below(1_000_000_0
 pub var is_unhurried = false
 pub var keeps_coarse = false
 pub var seconds_looked = 0.0
-
-pub var tray = Tray.loupes
-pub var weighing = Weighing.bulk
-pub var spotlight: Suspects? = none
-
-// Those three as the walk had them, while practice has the tray.
-var put_aside = (@tray, @weighing, @spotlight)
 
 // What's on show, which is practice if that's open, and otherwise the walk.
 pub live beach_name = practicing.current?.visit.name else @walk.beach_name()
@@ -49,7 +33,9 @@ pub live stage: Stage = match practicing.current {
 live best = storage.slot("best-walk", 0)
 pub live best_total = max(@best.value, @walk.total())
 
-live piled = @tray.sieve.map(sieve => pile_both(@sample, @mix, sieve, @weighing))
+// Piling is slow, so it follows just these two parts of the display, and not the spotlight.
+live piled_by = (tray.display.grouping.sieve, tray.display.weighing)
+live piled = @piled_by.0.map(sieve => pile_both(@sample, @mix, sieve, @piled_by.1))
 
 pub live look_seconds = if @walk.looks_left > 0 { first_look_seconds } else { second_look_seconds }
 
@@ -74,64 +60,11 @@ pub fn sieve() {
     @best.change(best => best = max(best, total))
   }
 
-  sift()
-}
-
-// Both samples are seen together for a moment, and then they're poured through the sieves.
-pub action sift() {
-  restart if running
-
-  if not prefers_stillness() { await sleep(1.4s) }
-  @tray = :sizes
-  if not prefers_stillness() {
-    await sleep(Duration.from_ms((1000.0 * sift_seconds).to_int_clamped()))
-  }
-}
-
-pub fn show(tray: Tray) {
-  sift.stop()
-  @tray = tray
-}
-
-pub fn skip_to_score() {
-  show(:sizes)
-  scroll_to_score()
-}
-
-pub fn weigh_by(weighing: Weighing) { @weighing = weighing }
-
-pub fn toggle_spotlight(suspects: Suspects) {
-  @spotlight = if @spotlight == suspects { none } else { suspects }
-  if @spotlight is not none { scroll_to_beach() }
-}
-
-pub fn scroll_to_beach() { Window.scroll_into_view("frame-beach") }
-
-// If the card is taller than the window, it's the top that's shown.
-pub fn scroll_to_score() {
-  Window.scroll_into_view("score")
-  Window.scroll_into_view("verdict")
-}
-
-pub fn clear_tray() {
-  show(:loupes)
-  @weighing = :bulk
-  @spotlight = none
-}
-
-pub fn put_tray_aside() {
-  @put_aside = (@tray, @weighing, @spotlight)
-  clear_tray()
-}
-
-pub fn bring_tray_back() {
-  show(@put_aside.0)
-  @weighing = @put_aside.1
-  @spotlight = @put_aside.2
+  tray.sift()
 }
 
 pub fn move_on() {
-  clear_tray()
+  tray.clear()
   @walk.move_on(keeps_coarse: @keeps_coarse)
   if @walk.visits.is_empty() { practicing.forget_bests() }
 }
@@ -150,14 +83,12 @@ task time_look {
   @walk.look_away()
 }
 
-pub fn prefers_stillness() -> Bool { Window.matches_media("(prefers-reduced-motion: reduce)") }
-
 // Until they're sieved, the wave is always over one sample or the other. Practice comes after that.
 live beach_scene = Scene {
   pinch: @sample,
   is_covered: @walk.can_mix(),
   piles: @piled.map(both => both.0),
-  spotlight: @spotlight,
+  spotlight: tray.display.spotlight,
 }
 
 live mix_scene = Scene {
@@ -165,7 +96,7 @@ live mix_scene = Scene {
   is_covered: @walk.stage == :looking,
   piles: @piled.map(both => both.1),
   marks: @piled.map(both => both.0.levels) else [],
-  spotlight: @spotlight,
+  spotlight: tray.display.spotlight,
 }
 
 pub fn scene_of(side: Side) -> Scene {

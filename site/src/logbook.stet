@@ -9,6 +9,7 @@ import ./practice_bench { BestTry, PracticeButton }
 import ./recipe { Property }
 import ./scenery
 import ./scorecard { CoarseSwitch, Forecast, offer_focus }
+import ./scrolling
 import ./sprites { Sprites }
 import ./walk { Visit, beach_count }
 import ./wipes
@@ -57,7 +58,7 @@ pub view Logbook() {
   ]
   live table = data_table.table(@entries, entry => entry.name, @columns)
 
-  task start_at_top { Window.scroll("html", 0, 0) }
+  task start_at_top { scrolling.to_top() }
 
   <data_table.Table table={@table} label="Logbook" class="logbook">
     view cell(entry, field) {

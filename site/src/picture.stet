@@ -7,6 +7,7 @@ import ./lures
 import ./scene { Motion, Scene }
 import ./scenery
 import ./sprites { Sprites }
+import ./stillness
 import ./water
 import ./wipes
 
@@ -31,7 +32,7 @@ fn animate(canvas: HTMLCanvasElement, side: Side) {
     is_stale = fit_to_screen(canvas, pen) or scene.pinch != motion.scene.pinch
     if is_stale { sprites = sprites_for(scene, canvas) }
 
-    is_calm = game.prefers_stillness()
+    is_calm = stillness.is_preferred()
     is_rippling = scene.is_covered and not is_calm
     if is_stale or is_rippling or scene != motion.scene or not motion.is_still() {
       motion.show(scene)

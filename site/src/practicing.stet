@@ -1,9 +1,9 @@
 // The state of practice, and what its controls do. It's kept out of game.stet because a var can
 // only be changed by its own file, and the walk is there.
 import browser
-import ./game
 import ./practice { Bests, Practice }
 import ./recipe { Recipe }
+import ./tray { Display }
 import ./walk { Visit }
 
 // This is none while the walk is on show.
@@ -11,11 +11,15 @@ pub var current: Practice? = none
 pub var bests = Bests()
 var openings = 0
 
+// How the walk had its samples displayed when practice was opened.
+var walks_display = Display {}
+
 // The beach whose Practice button is about to be given back the focus.
 var just_left: Text? = none
 
 pub fn open(visit: Visit) {
-  game.put_tray_aside()
+  @walks_display = tray.display
+  tray.clear()
   @current = Practice(visit, @openings)
   @openings += 1
 }
@@ -28,19 +32,19 @@ pub fn check() {
   if edit @current is some(practice) {
     practice.check()
     @bests.record(practice)
-    game.sift()
+    tray.sift()
   }
 }
 
 pub fn adjust() {
   if edit @current is some(practice) { practice.adjust() }
-  game.clear_tray()
+  tray.clear()
 }
 
 pub fn go_back() {
   practice = @current.take() else return
   @just_left = practice.visit.name
-  game.bring_tray_back()
+  tray.show(@walks_display)
 }
 
 pub fn forget_bests() { @bests = Bests() }

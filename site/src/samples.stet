@@ -2,6 +2,7 @@
 import ./game { Side }
 import ./grain { Grain, percent }
 import ./picture { Picture }
+import ./scrolling
 import ./sieve { Sieve, sift }
 
 pub view Samples() {
@@ -66,7 +67,7 @@ view Looking() {
   task keep_in_view {
     await next_draw()
     loop {
-      game.scroll_to_beach()
+      scrolling.to_beach()
       await Window.wait_for(["resize"])
     }
   }

@@ -1,38 +1,41 @@
 // The controls that choose how the sieved samples are shown.
 import widgets/tabs
 import ./dead_spots
-import ./game { Tray }
 import ./piles { Weighing }
+import ./scrolling
+import ./tray { Grouping }
 
 pub view Sorting() {
   // The page may still be scrolled down to the Sieve button.
-  task show_the_sieves { game.scroll_to_beach() }
+  task show_the_sieves { scrolling.to_beach() }
 
   <div class="toolbar">
     <tabs.Tabs
-      id="trays"
+      id="groupings"
       aria-label="Show the samples"
-      items={Tray.all}
-      selected={game.tray}
-      on.select={game.show(value)}
+      items={Grouping.all}
+      selected={tray.display.grouping}
+      on.select={tray.group_by(value)}
     >
-      view label(tray) { {tray.label} }
+      view label(grouping) { {grouping.label} }
     </tabs.Tabs>
     <label class="switch">
       <input
         type="checkbox"
         role="switch"
-        checked={game.weighing == :count}
-        disabled={game.tray == :loupes}
-        on.change={game.weigh_by(if checked { :count } else { :bulk })}
+        checked={tray.display.weighing == :count}
+        disabled={tray.display.grouping == :loupes}
+        on.change={tray.weigh_by(if checked { :count } else { :bulk })}
       />
       "Give every grain equal room"
     </label>
   </div>
-  <tabs.Panel id="trays"><p class="hint">{hint(game.tray, game.weighing)}</p></tabs.Panel>
+  <tabs.Panel id="groupings">
+    <p class="hint">{hint(tray.display.grouping, tray.display.weighing)}</p>
+  </tabs.Panel>
 }
 
-table hint(tray: Tray, weighing: Weighing) -> Str {
+table hint(grouping: Grouping, weighing: Weighing) -> Str {
   :loupes | _      => "These are the two pinches that were scored, just as you saw them."
   _       | :bulk  => "These columns are piled as the eye weighs them, where one big grain outweighs many small."
   _       | :count => "These columns are piled as the score weighs them, by each one's share of the grains."
@@ -50,7 +53,7 @@ pub view Sifting() {
     <button
       on.click={
         dead_spots.leave_after(event)
-        game.skip_to_score()
+        tray.skip_to_score()
       }
     >
       "Skip to the score"
