@@ -3,6 +3,7 @@ import ./field_guide { FieldGuide }
 import ./findings { Findings }
 import ./game
 import ./logbook { Logbook, Summary }
+import ./on_show
 import ./practice { Practice }
 import ./practice_bench { PracticeBench, PracticeHeader }
 import ./practicing
@@ -24,7 +25,7 @@ claim never uses Storage.set except [game.sieve]
 
 view Page() {
   <main
-    class="dark stage-{game.stage.name}"
+    class="dark stage-{on_show.stage.name}"
     class.practice={practicing.current is not none}
     on.mount={wipes.listen()}
   >
@@ -46,8 +47,8 @@ view WalkScreen() {
     <Trail/>
   </header>
   <div class="bench">
-    if game.walk.stage == :home { <Logbook/> } else { <Tray/> }
-    match game.walk.stage {
+    if on_show.stage == :home { <Logbook/> } else { <Tray/> }
+    match on_show.stage {
       :arriving | :looking | :mixing => <Workbench/>
       :sieved if tray.sift.running => <Sifting/>
       :sieved => <Scorecard/>
@@ -73,7 +74,7 @@ view PracticeScreen(practice: Practice) {
 view Tray() {
   <div class="tray">
     <Samples/>
-    if game.stage == :sieved {
+    if on_show.stage == :sieved {
       <Sorting/>
       if not tray.sift.running {
         <Findings/>

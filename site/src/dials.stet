@@ -1,17 +1,17 @@
 import browser
 import widgets/range_slider { Range }
 import ./fingers
-import ./game
+import ./on_show
 import ./recipe { Blend, Mineral, Notch, Property, Recipe, top_notch }
 
 pub view Dials(on.turn: Recipe) {
   // A parameter would be out of date for the second of two dials that are turned at once.
-  live dials = game.dials
+  live dials = on_show.dials
 
   <fieldset
     class="dials"
     aria-label="Dials"
-    disabled={game.stage == :looking}
+    disabled={on_show.stage == :looking}
     on.mount={fingers.watch(element)}
   >
     <Dial
@@ -47,7 +47,7 @@ view Dial(property: Property, notch: Notch, low: Str, high: Str, on.turn: Notch)
       type="range"
       min="0"
       max={top_notch}
-      autofocus={property == :size and game.stage == :mixing}
+      autofocus={property == :size and on_show.stage == :mixing}
       value={notch}
       on.input={on.turn(value)}
     />

@@ -1,6 +1,6 @@
 // Tells the player what the sieves say about the beach's big and bright grains.
-import ./game
 import ./lures { Finding, Lure, examine, is_variety_out }
+import ./on_show
 import ./texture { Texture, measure }
 import ./tray
 
@@ -45,8 +45,8 @@ fn note(finding: Finding, seen: Texture, made: Texture) -> Text {
 }
 
 pub view Findings() {
-  live beach = game.sample.grains
-  live mix = game.mix.grains
+  live beach = on_show.sample.grains
+  live mix = on_show.mix.grains
 
   <div class="findings">
     for lure in Lure.all {

@@ -105,6 +105,10 @@ pub fn notch_of(tab: BrowserTab, slider: Str) -> Int {
   tab.value(slider).to_int() else panic("{slider} has no notch")
 }
 
+pub fn numbers(tab: BrowserTab, selector: Str) -> List<Int> {
+  tab.texts(css(selector)).map(text => text.to_int() else panic("{text} isn't a number"))
+}
+
 // Reads the beach's gauges, and its bar of ingredients.
 pub fn beach_on_card(tab: BrowserTab) -> Recipe {
   gauges = ["size", "variety", "roundness"].map(property => {

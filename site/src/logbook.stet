@@ -2,6 +2,7 @@
 import browser
 import fields
 import extra/data_table
+import ./best_walk
 import ./game
 import ./layout { loupe }
 import ./pinch { Pinch }
@@ -118,7 +119,9 @@ pub view Summary() {
       <strong class="total">"{game.walk.total()}"</strong>
       <div>
         <h2>{rank(game.walk.total())}</h2>
-        <p>"out of {100 * beach_count}. Your best walk is {game.best_total}."</p>
+        <p>
+          "out of {100 * beach_count}. Your best walk is {best_walk.counting(game.walk.total())}."
+        </p>
       </div>
     </div>
     <ul class="marks" aria-label="Your average points">

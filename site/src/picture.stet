@@ -1,9 +1,9 @@
 // The canvas that shows one sample.
 import browser
-import ./game { Side }
 import ./grain_art { Pen }
 import ./layout
 import ./lures
+import ./on_show { Side }
 import ./scene { Motion, Scene }
 import ./scenery
 import ./sprites { Sprites }
@@ -23,12 +23,12 @@ pub view Picture(side: Side, label: Str) {
 
 fn animate(canvas: HTMLCanvasElement, side: Side) {
   pen = canvas.get_context("2d") else return
-  var motion = Motion(game.scene_of(side))
+  var motion = Motion(on_show.scene_of(side))
   var sprites = sprites_for(motion.scene, canvas)
   var last_frame = await Window.next_frame()
   loop {
     now = await Window.next_frame()
-    scene = game.scene_of(side)
+    scene = on_show.scene_of(side)
     is_stale = fit_to_screen(canvas, pen) or scene.pinch != motion.scene.pinch
     if is_stale { sprites = sprites_for(scene, canvas) }
 

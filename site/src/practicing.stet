@@ -1,5 +1,5 @@
-// The state of practice, and what its controls do. It's kept out of game.stet because a var can
-// only be changed by its own file, and the walk is there.
+// The state of practice, and what its controls do. A var can only be changed by its own file, and
+// this one doesn't import game.stet, so nothing here can change the walk.
 import browser
 import ./practice { Bests, Practice }
 import ./recipe { Recipe }

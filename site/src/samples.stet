@@ -1,26 +1,28 @@
 // The beach's sample and the player's, side by side.
-import ./game { Side }
+import ./game
 import ./grain { Grain, percent }
+import ./looks
+import ./on_show { Side }
 import ./picture { Picture }
 import ./scrolling
 import ./sieve { Sieve, sift }
 
 pub view Samples() {
   <div class="samples">
-    <Sample side={:beach} title={game.beach_name}>
-      if game.walk.stage == :arriving {
-        <button class="primary afloat" autofocus on.click={game.look()}>
+    <Sample side={:beach} title={on_show.beach_name}>
+      if on_show.stage == :arriving {
+        <button class="primary afloat" autofocus on.click={looks.start()}>
           "Let the wave draw back"
         </button>
       }
-      if game.walk.stage == :looking { <Looking/> }
+      if on_show.stage == :looking { <Looking/> }
     </Sample>
     <Sample side={:mix} title="Your mix"></Sample>
   </div>
 }
 
 view Sample(side: Side, title: Str, children: view()) {
-  live scene = game.scene_of(side)
+  live scene = on_show.scene_of(side)
   live state = if @scene.is_covered {
     "under the wave"
   } else {
@@ -61,8 +63,6 @@ view ColumnLabels(grains: [Grain], sieve: Sieve, side: Side) {
 
 // This is well away from the Sieve button, which a click that comes just too late could land on.
 view Looking() {
-  live seconds_left = max(F64(game.look_seconds) - game.seconds_looked, 0.0)
-
   // The page may be scrolled to the dials, and the timer won't wait while it's scrolled back.
   task keep_in_view {
     await next_draw()
@@ -73,12 +73,12 @@ view Looking() {
   }
 
   <div class="actions looking">
-    if not game.is_unhurried {
+    if not looks.is_unhurried {
       <div class="countdown" role="timer">
         <div class="meter">
-          <div style.width="{100.0 * @seconds_left / F64(game.look_seconds)}%"></div>
+          <div style.width="{100.0 * looks.seconds_left / looks.seconds_allowed}%"></div>
         </div>
-        "{@seconds_left.ceil().to_fixed(0)} s"
+        "{looks.seconds_left.ceil().to_fixed(0)} s"
       </div>
     }
     <button autofocus on.click={game.look_away()}>"Seen enough"</button>

@@ -1,6 +1,6 @@
 import test_tabs { BrowserTab, css, role, wait }
 import ./canvas_helpers { expect_grains, expect_no_other_grains, in_loupe, is_warm }
-import ./helpers { mix_and_sieve, open_game, seed, sieve_untouched, start_sieving }
+import ./helpers { mix_and_sieve, numbers, open_game, seed, sieve_untouched, start_sieving }
 import ./layout { Pose }
 import ./outline { Point }
 import ./piles { pile_both }
@@ -12,10 +12,7 @@ import ./walk_helpers { follow_dials }
 
 with test_tabs
 
-fn counts(tab: BrowserTab, side: Str) -> List<Int> {
-  tab.texts(css(".{side} .tubes strong"))
-    .map(text => text.to_int() else panic("{text} isn't a count"))
-}
+fn counts(tab: BrowserTab, side: Str) -> List<Int> { numbers(tab, ".{side} .tubes strong") }
 
 // How many of 60 points in the bottom of a tube of the player's are on coral or shell.
 fn warm_points(tab: BrowserTab, place: Int, count: Int) -> Int {

@@ -133,7 +133,7 @@ pub fn Walk.score(self) -> Score {
   judge(@sample, @mix)
 }
 
-pub fn Walk.can_mix(self) -> Bool { @stage is :arriving | :mixing }
+fn Walk.can_mix(self) -> Bool { @stage is :arriving | :mixing }
 
 pub fn Walk.look(edit self) {
   claim if old @stage is :arriving | :mixing and old @looks_left > 0 { @stage == :looking }

@@ -1,13 +1,15 @@
 // The panel beside the samples, from arriving at a beach until it's sieved.
 import ./dials { Dials }
 import ./game
+import ./looks
+import ./on_show
 
 pub view Workbench() {
-  live is_mixing = game.walk.stage == :mixing
+  live is_mixing = on_show.stage == :mixing
 
   <section class="panel" aria-label="Workbench">
     <div class="prompt" role="status">
-      match game.walk.stage {
+      match on_show.stage {
         :arriving => {
           <h2>"First, a glimpse"</h2>
           <p>
@@ -27,19 +29,19 @@ pub view Workbench() {
       }
     </div>
     <Dials on.turn={game.set_dials(value)}/>
-    if game.walk.stage == :arriving {
+    if on_show.stage == :arriving {
       <label class="switch">
         <input
           type="checkbox"
           role="switch"
-          checked={game.is_unhurried}
-          on.change={game.set_unhurried(checked)}
+          checked={looks.is_unhurried}
+          on.change={looks.set_unhurried(checked)}
         />
         "Look without a timer"
       </label>
     } else {
       <div class="actions">
-        <button disabled={not @is_mixing or game.walk.looks_left == 0} on.click={game.look()}>
+        <button disabled={not @is_mixing or game.walk.looks_left == 0} on.click={looks.start()}>
           if game.walk.looks_left > 0 { "One more look" } else { "No looks left" }
         </button>
         <button class="primary" disabled={not @is_mixing} on.click={game.sieve()}>
