@@ -30,36 +30,6 @@ const least_pull = 8
 // This is in points of variety, and is about two notches.
 const least_variety_gap = 4
 
-// Roughly what percentage of the light each ingredient throws back, as it's painted.
-table shine(mineral: Mineral) -> Int {
-  :shell => 78
-  :coral => 36
-  :rock  => 3
-}
-
-// The suspects' positions among the grains.
-pub fn standouts(grains: [Grain], suspects: Suspects) -> List<Int> {
-  claim if suspects is :made_of(mineral) {
-    result.map(index => grains[index]) == grains.filter(grain => grain.mineral == mineral)
-  }
-
-  :made_of(mineral) = suspects else {
-    everyone = List.filled_by(grains.size, index => index)
-    return everyone.sorted_by(index => -grains[index].width)[..grains.size.ceil_div(10)]
-  }
-
-  var found = List<Int>()
-  for index, grain in grains {
-    if grain.mineral == mineral { found.push(index) }
-  }
-
-  found
-}
-
-fn attention(grain: Grain, suspects: Suspects) -> Int {
-  grain.width * grain.width * (if suspects is :made_of(_) { shine(grain.mineral) } else { 1 })
-}
-
 pub fn examine(beach: [Grain], mix: [Grain], lure: Lure) -> Finding {
   require beach.size > 0 and mix.size > 0
   claim if lure == :big {
@@ -84,52 +54,106 @@ pub fn examine(beach: [Grain], mix: [Grain], lure: Lure) -> Finding {
     (result.outcome == :absent) == not (stood_out(:shell, beach) or stood_out(:coral, beach))
   }
 
-  if lure == :big { return weigh(beach, mix, :widest_tenth) }
+  match lure {
+    :big => examine_big(beach, mix)
+    :bright => examine_bright(beach, mix)
+  }
+}
 
-  (shell, coral) = (weigh(beach, mix, :made_of(:shell)), weigh(beach, mix, :made_of(:coral)))
+fn examine_big(beach: [Grain], mix: [Grain]) -> Finding {
+  require beach.size > 0 and mix.size > 0
+
+  biggest = standouts(beach, :widest_tenth).map(index => beach[index])
+  share = percent(biggest.size, beach.size)
+  impression = percent(biggest.sum(area), beach.sum(area))
+  (seen, made) = (measure(beach), measure(mix))
+  gap = percent((made.width - seen.width).abs(), seen.width)
+  lean = if made.width > seen.width { gap } else { -gap }
+
+  // Big grains make sand look more jumbled, as well as coarser, so variety decides if size doesn't.
+  outcome = if gap >= least_lean {
+    outcome_of(impression - share, lean, least_lean)
+  } else {
+    outcome_of(impression - share, made.spread - seen.spread, least_variety_gap)
+  }
+
+  Finding { suspects: :widest_tenth, count: biggest.size, share, impression, lean, outcome }
+}
+
+fn examine_bright(beach: [Grain], mix: [Grain]) -> Finding {
+  require beach.size > 0 and mix.size > 0
+
+  (shell, coral) = (examine_mineral(beach, mix, :shell), examine_mineral(beach, mix, :coral))
   has_only_coral = coral.count > 0 and shell.count == 0
   only_coral_fooled = coral.outcome == :followed and shell.outcome != :followed
   only_coral_stood_out = coral.outcome != :absent and shell.outcome == :absent
   if has_only_coral or only_coral_fooled or only_coral_stood_out { coral } else { shell }
 }
 
-fn weigh(beach: [Grain], mix: [Grain], suspects: Suspects) -> Finding {
+fn examine_mineral(beach: [Grain], mix: [Grain], mineral: Mineral) -> Finding {
   require beach.size > 0 and mix.size > 0
-  claim if suspects is :made_of(mineral) {
-    is_verdict_on(mineral, result, beach, mix)
-      and result.count == beach.count(grain => grain.mineral == mineral)
-  }
+  claim is_verdict_on(mineral, result, beach, mix)
+    and result.count == beach.count(grain => grain.mineral == mineral)
 
-  chosen = standouts(beach, suspects).map(index => beach[index])
+  chosen = standouts(beach, :made_of(mineral)).map(index => beach[index])
   share = percent(chosen.size, beach.size)
-  impression = percent(
-    chosen.sum(grain => attention(grain, suspects)),
-    beach.sum(grain => attention(grain, suspects)),
-  )
-  (seen, made) = (measure(beach), measure(mix))
-  lean = lean_of(seen, made, suspects)
-  proof if suspects is :made_of(mineral) {
-    prove chosen.sum(grain => attention(grain, suspects)) == chosen.sum(light_of)
-    prove beach.sum(grain => attention(grain, suspects)) == beach.sum(light_of)
-    prove chosen.sum(light_of) == beach.filter(grain => grain.mineral == mineral).sum(light_of)
-  }
+  impression = percent(chosen.sum(light), beach.sum(light))
+  lean = measure(mix).share(mineral) - measure(beach).share(mineral)
+  prove chosen.sum(light) == chosen.sum(light_of)
+  prove beach.sum(light) == beach.sum(light_of)
+  prove chosen.sum(light_of) == beach.filter(grain => grain.mineral == mineral).sum(light_of)
 
-  var outcome = outcome_of(impression - share, lean)
+  outcome = outcome_of(impression - share, lean, least_lean)
+  Finding { suspects: :made_of(mineral), count: chosen.size, share, impression, lean, outcome }
+}
 
-  // Big grains make sand look more jumbled, as well as coarser.
-  if suspects == :widest_tenth and outcome == :resisted and is_variety_out(seen, made) {
-    outcome = if made.spread > seen.spread { :followed } else { :opposed }
-  }
-
-  Finding { suspects, count: chosen.size, share, impression, lean, outcome }
+// `pull` is how much more of the eye the suspects took than their share. `excess` is how far the
+// mix went their way, which counts once it's `least_excess` over or under.
+fn outcome_of(pull: Int, excess: Int, least_excess: Int) -> Outcome {
+  if pull < least_pull { return :absent }
+  if excess >= least_excess { return :followed }
+  if excess <= -least_excess { :opposed } else { :resisted }
 }
 
 pub fn is_variety_out(seen: Texture, made: Texture) -> Bool {
   (made.spread - seen.spread).abs() >= least_variety_gap
 }
 
-// Size decides if it's 8% out, to the nearest percent, and otherwise variety does. The limits are
-// written out, so that a slip in one of the constants can't change these too.
+// The suspects' positions among the grains.
+pub fn standouts(grains: [Grain], suspects: Suspects) -> List<Int> {
+  claim if suspects is :made_of(mineral) {
+    result.map(index => grains[index]) == grains.filter(grain => grain.mineral == mineral)
+  }
+
+  :made_of(mineral) = suspects else {
+    everyone = List.filled_by(grains.size, index => index)
+    return everyone.sorted_by(index => -grains[index].width)[..grains.size.ceil_div(10)]
+  }
+
+  var found = List<Int>()
+  for index, grain in grains {
+    if grain.mineral == mineral { found.push(index) }
+  }
+
+  found
+}
+
+fn area(grain: Grain) -> Int { grain.width * grain.width }
+
+fn light(grain: Grain) -> Int { area(grain) * shine(grain.mineral) }
+
+// Roughly what percentage of the light each ingredient throws back, as it's painted.
+table shine(mineral: Mineral) -> Int {
+  :shell => 78
+  :coral => 36
+  :rock  => 3
+}
+
+// The rest of this file never runs. It states the rules again for the claims above, with their
+// limits written out, so that a slip in the code or a constant can't change them too. The one thing
+// here that it takes from the code is `shine`.
+
+// Size decides if it's 8% out, to the nearest percent, and otherwise variety does.
 spec fn is_verdict_on_big(finding: Finding, beach: Texture, mix: Texture) -> Bool {
   is_size_out = 200 * (mix.width - beach.width).abs() >= 15 * beach.width
   is_spread_out = (mix.spread - beach.spread).abs() >= 4
@@ -177,17 +201,4 @@ spec fn share_in(grains: [Grain], mineral: Mineral) -> Int {
 
 spec fn nearest_percent(part: Int, whole: Int) -> Int {
   if whole > 0 { (200 * part + whole) / (2 * whole) } else { 0 }
-}
-
-fn lean_of(seen: Texture, made: Texture, suspects: Suspects) -> Int {
-  if suspects is :made_of(mineral) { return made.share(mineral) - seen.share(mineral) }
-
-  gap = percent((made.width - seen.width).abs(), seen.width)
-  if made.width > seen.width { gap } else { -gap }
-}
-
-fn outcome_of(pull: Int, lean: Int) -> Outcome {
-  if pull < least_pull { return :absent }
-  if lean >= least_lean { return :followed }
-  if lean <= -least_lean { :opposed } else { :resisted }
 }
