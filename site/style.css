@@ -154,7 +154,7 @@ button:not(.primary, .plain, [role="tab"]):enabled:hover { background: #1f5361 }
 .toolbar .switch { min-height: 0 }
 .toolbar [role="tablist"] { margin: 0 }
 .tray [role="tabpanel"] { padding: 0 }
-.hint { margin-top: 0.5rem; color: var(--faint); font-size: 0.85rem }
+.caption { margin-top: 0.5rem; color: var(--faint); font-size: 0.85rem }
 .toolbar [role="tab"]:not([aria-selected="true"]) { color: var(--faint) }
 
 .findings { display: grid; grid-template-columns: repeat(2, minmax(0, 1fr)); gap: 1.5rem; margin-top: 0.7rem; animation: appear 0.5s }

@@ -7,12 +7,12 @@ import ./grain { Grain }
 pub data Point { x: F64, y: F64 }
 
 pub fn Point.toward(self, other: Point, share: F64) -> Point {
-  Point { x: mix(@x, other.x, share), y: mix(@y, other.y, share) }
+  Point { x: interpolate(@x, other.x, share), y: interpolate(@y, other.y, share) }
 }
 
-pub fn mix(from: F64, to: F64, share: F64) -> F64 { from + (to - from) * share }
+pub fn interpolate(from: F64, to: F64, share: F64) -> F64 { from + (to - from) * share }
 
-pub fn between(edit rng: Rng, low: F64, high: F64) -> F64 { mix(low, high, rng.float()) }
+pub fn between(edit rng: Rng, low: F64, high: F64) -> F64 { interpolate(low, high, rng.float()) }
 
 // `corners` are where the grain broke, and `edge` is what the surf has left of it.
 pub data Outline { corners: List<Point>, edge: List<Point> }
@@ -44,7 +44,7 @@ fn broken(wear: F64, edit rng: Rng) -> List<Point> {
     count = 2 + rng.below(2)
     for i in 1..=count {
       angle = half + pi * (F64(i) + between(edit rng, -0.32, 0.32)) / F64(count + 1)
-      reach = between(edit rng, mix(0.72, 0.9, wear), 1.0)
+      reach = between(edit rng, interpolate(0.72, 0.9, wear), 1.0)
       corners.push(Point { x: reach * angle.cos(), y: reach * angle.sin() })
     }
   }
@@ -58,7 +58,7 @@ fn chipped(corners: [Point], wear: F64, edit rng: Rng) -> List<Point> {
   for i, corner in corners {
     next = corners[(i + 1) % corners.size]
     middle = corner.toward(next, between(edit rng, 0.3, 0.7))
-    bulge = mix(between(edit rng, -0.24, 0.03), 0.13, wear)
+    bulge = interpolate(between(edit rng, -0.24, 0.03), 0.13, wear)
     points.push(corner)
     points.push(Point {
       x: middle.x + bulge * (next.y - corner.y),

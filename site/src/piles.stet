@@ -2,7 +2,7 @@
 import ./grain { field_radius }
 import ./layout { Pose, Tube, loupe, tube_floor, tube_top }
 import ./pinch { Pinch }
-import ./sieve { Sieve, sift }
+import ./sieve { Sieve, sort_into_columns }
 
 // By bulk, grains keep their sizes, and fill the tubes as they filled the eye. By count, each has
 // the same room, as it has the same say in the score.
@@ -40,11 +40,12 @@ fn Piles.fits(self) -> Bool { @poses.all(pose => pose.y - pose.width / 2.0 >= tu
 
 // The grains at the bottom of the loupe run out first, so they're at the bottom of their piles.
 fn in_order_of_arrival(pinch: Pinch, sieve: Sieve) -> List<List<Int>> {
-  sift(pinch.grains, sieve).map(column => column.members.sorted_by(i => -pinch.spots[i].y))
+  sort_into_columns(pinch.grains, sieve)
+    .map(column => column.members.sorted_by(i => -pinch.spots[i].y))
 }
 
 fn largest_share(pinch: Pinch, sieve: Sieve) -> F64 {
-  most = sift(pinch.grains, sieve).map(column => column.members.size).max()
+  most = sort_into_columns(pinch.grains, sieve).map(column => column.members.size).max()
     else panic("a sieve has columns")
   F64(most) / F64(pinch.grains.size)
 }
@@ -76,7 +77,7 @@ fn first_scale(pinch: Pinch, sieve: Sieve) -> F64 {
   room = layout.tube(0, sieve.column_count()).width
   var scale = loupe.width / F64(2 * field_radius)
   for grain in pinch.grains { scale = min(scale, room / F64(grain.width)) }
-  for column in sift(pinch.grains, sieve) {
+  for column in sort_into_columns(pinch.grains, sieve) {
     bulk = column.members.sum(i => pinch.grains[i].width * pinch.grains[i].width)
     if bulk > 0 { scale = min(scale, (room * tallest / F64(bulk)).sqrt()) }
   }

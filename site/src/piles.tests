@@ -4,7 +4,7 @@ import ./recipe { Blend, Recipe, middling }
 
 fn expect_in_full_view(pinch: Pinch, piles: Piles) {
   expect piles.poses.size == pinch.grains.size
-  for place, column in sift(pinch.grains, piles.sieve) {
+  for place, column in sort_into_columns(pinch.grains, piles.sieve) {
     tube = layout.tube(place, piles.sieve.column_count())
     for index in column.members {
       pose = piles.poses[index]
@@ -74,7 +74,7 @@ test "by bulk, a column's level is the top of its pile" {
   pinch = pour(Recipe { ..middling, blend: Blend { coral: 15, shell: 0 } }, edit rng)
   piles = pile_both(pinch, pinch, :mineral, :bulk).0
   expect piles.levels.size == 3 and piles.levels[1] == 0.0
-  for place, column in sift(pinch.grains, :mineral) {
+  for place, column in sort_into_columns(pinch.grains, :mineral) {
     tops = column.members.map(i => piles.poses[i].y - piles.poses[i].width / 2.0)
     expect piles.levels[place].is_near(tube_floor - (tops.min() else tube_floor), 0.001)
   }

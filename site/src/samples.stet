@@ -5,7 +5,7 @@ import ./looks
 import ./on_show { Side }
 import ./picture { Picture }
 import ./scrolling
-import ./sieve { Sieve, sift }
+import ./sieve { Sieve, sort_into_columns }
 
 pub view Samples() {
   <div class="samples">
@@ -47,7 +47,7 @@ view ColumnLabels(grains: [Grain], sieve: Sieve, side: Side) {
     if side == :mix { <span class="key">"the beach's levels"</span> }
   </p>
   <ol class="tubes" aria-label="Columns">
-    for column in sift(grains, sieve) key column.label {
+    for column in sort_into_columns(grains, sieve) key column.label {
       count = column.members.size
       share = percent(count, grains.size)
       <li class.bare={count == 0}>

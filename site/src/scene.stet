@@ -2,7 +2,7 @@
 import math { pi }
 import ./layout { Pose, hopper, loupe, sieve_height }
 import ./lures { Suspects }
-import ./outline { mix }
+import ./outline { interpolate }
 import ./piles { Piles }
 import ./pinch { Pinch }
 
@@ -135,9 +135,9 @@ fn on_sieve(x: F64, width: F64) -> Pose { Pose { x, y: sieve_height(x) - width /
 
 fn toward(from: Pose, to: Pose, share: F64) -> Pose {
   Pose {
-    x: mix(from.x, to.x, share),
-    y: mix(from.y, to.y, share),
-    width: mix(from.width, to.width, share),
+    x: interpolate(from.x, to.x, share),
+    y: interpolate(from.y, to.y, share),
+    width: interpolate(from.width, to.width, share),
   }
 }
 

@@ -7,7 +7,7 @@ pub type Sieve = width | roundness | mineral
 // `members` are positions in the sample's list of grains.
 pub data Column { label: Text, members: List<Int> }
 
-pub fn sift(grains: [Grain], sieve: Sieve) -> List<Column> {
+pub fn sort_into_columns(grains: [Grain], sieve: Sieve) -> List<Column> {
   // Each grain is in one column, once, and the columns hold nothing else.
   claim every index in 0..grains.size { result.sum(column => column.members.count_of(index)) == 1 }
   claim result.sum(column => column.members.size) == grains.size

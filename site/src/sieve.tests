@@ -1,7 +1,8 @@
 const plain = Grain { width: 600, roundness: 50, mineral: :coral }
 
 fn sorted_into(grains: [Grain], sieve: Sieve) -> List<Text> {
-  sift(grains, sieve).map(column => "{column.label}: {column.members.map(i => "{i}").join(" ")}")
+  sort_into_columns(grains, sieve)
+    .map(column => "{column.label}: {column.members.map(i => "{i}").join(" ")}")
 }
 
 test "a grain drops through the first mesh that's wider than it is" {
@@ -22,6 +23,6 @@ test "an ingredient that's missing still has its column" {
 }
 
 test "the columns hold every grain once" (grains: List<Grain>, sieve: Sieve) {
-  members = sift(grains, sieve).flat_map(column => column.members)
+  members = sort_into_columns(grains, sieve).flat_map(column => column.members)
   expect members.sorted() == List.filled_by(grains.size, index => index)
 }

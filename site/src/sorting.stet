@@ -31,11 +31,11 @@ pub view Sorting() {
     </label>
   </div>
   <tabs.Panel id="groupings">
-    <p class="hint">{hint(tray.display.grouping, tray.display.weighing)}</p>
+    <p class="caption">{caption(tray.display.grouping, tray.display.weighing)}</p>
   </tabs.Panel>
 }
 
-table hint(grouping: Grouping, weighing: Weighing) -> Str {
+table caption(grouping: Grouping, weighing: Weighing) -> Str {
   :loupes | _      => "These are the two pinches that were scored, just as you saw them."
   _       | :bulk  => "These columns are piled as the eye weighs them, where one big grain outweighs many small."
   _       | :count => "These columns are piled as the score weighs them, by each one's share of the grains."

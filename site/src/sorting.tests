@@ -35,8 +35,8 @@ test "each way of sorting accounts for every grain of both samples" {
   tab = open_game()
   mix_and_sieve(tab, middling)
   expect tab.texts(css(".tally strong")) == ["108 grains", "177 grains"]
-  for tray in ["By size", "By roundness", "By ingredient"] {
-    tab.click(tray)
+  for grouping in ["By size", "By roundness", "By ingredient"] {
+    tab.click(grouping)
     expect counts(tab, "beach").sum() == 108 and counts(tab, "mix").sum() == 177
   }
 
@@ -64,17 +64,18 @@ test "a column's share is rounded, but one that has a grain never reads 0%" {
 
 test "the caption follows the tabs and the switch, and both start afresh at the next beach" {
   set_time_limit(120s)
-  (caption, switch) = (role(:tabpanel), "Give every grain equal room")
+  (under_tabs, switch) = (role(:tabpanel), "Give every grain equal room")
   tab = open_game()
   sieve_untouched(tab)
-  expect tab.texts(caption)
+  expect tab.texts(under_tabs)
     == ["These columns are piled as the eye weighs them, where one big grain outweighs many small."]
 
   tab.click(switch)
-  expect tab.texts(caption)
+  expect tab.texts(under_tabs)
     == ["These columns are piled as the score weighs them, by each one's share of the grains."]
   tab.click("Loupes")
-  expect tab.texts(caption) == ["These are the two pinches that were scored, just as you saw them."]
+  expect tab.texts(under_tabs)
+    == ["These are the two pinches that were scored, just as you saw them."]
   expect tab.is_checked(switch) and tab.is_disabled(switch)
 
   for button in ["By roundness", "Next beach"] { tab.click(button) }
@@ -128,12 +129,12 @@ test "every grain of both samples is painted in the columns, over the count that
   tab = open_game(is_sharp: true)
   mix_and_sieve(tab, recipe)
   if weighing == :count { tab.click("Give every grain equal room") }
-  for (tray, sieve) in [
+  for (grouping, sieve) in [
     ("By size", Sieve.width),
     ("By roundness", :roundness),
     ("By ingredient", :mineral),
   ] {
-    tab.click(tray)
+    tab.click(grouping)
     wait(if sieve == :width { 4.5s } else { 1.5s })
     (beach, mix) = pile_both(walk.sample, walk.mix, sieve, weighing)
     expect_columns_of(tab, "beach", walk.sample, beach.poses, sieve.column_count())

@@ -3,7 +3,7 @@ import browser
 import math { tau }
 import ./grain_art { Pen }
 import ./layout { loupe }
-import ./outline { mix }
+import ./outline { interpolate }
 import ./scenery { circle, glass_radius }
 
 // `tide` runs from 0, when the wave has drawn back out of sight, to 1, when it covers the glass.
@@ -13,7 +13,7 @@ pub fn paint_wave(pen: Pen, tide: F64, seconds: F64, has_fish: Bool) {
   circle(pen, 0.0, 0.0, glass_radius + 2.0)
   pen.clip()
 
-  front = mix(-345.0, 345.0, tide)
+  front = interpolate(-345.0, 345.0, tide)
   fill_to(pen, front + 24.0, seconds + 2.0, "rgb(255 255 255 / 0.35)")
   fill_to(pen, front + 8.0, seconds, "#f2fbf7")
   fill_to(pen, front - 12.0, seconds + 0.7, "#8fe0d4")
