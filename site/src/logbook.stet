@@ -3,13 +3,14 @@ import browser
 import fields
 import extra/data_table
 import ./best_walk
+import ./card { Card }
 import ./game
 import ./layout { loupe }
+import ./next_beach { CoarseSwitch, Forecast }
 import ./pinch { Pinch }
 import ./practice_bench { BestTry, PracticeButton }
 import ./recipe { Property }
 import ./scenery
-import ./scorecard { CoarseSwitch, Forecast, offer_focus }
 import ./scrolling
 import ./sprites { Sprites }
 import ./walk { Visit, beach_count }
@@ -109,21 +110,14 @@ table rank(total: Int) -> Str {
 }
 
 pub view Summary() {
-  <section
-    class="panel scorecard"
-    aria-label="Your walk"
-    tabindex="-1"
-    on.mount={offer_focus(element)}
+  live total = game.walk.total()
+
+  <Card
+    label="Your walk"
+    total={@total}
+    heading={rank(@total)}
+    out_of="out of {100 * beach_count}. Your best walk is {best_walk.counting(@total)}."
   >
-    <div class="verdict">
-      <strong class="total">"{game.walk.total()}"</strong>
-      <div>
-        <h2>{rank(game.walk.total())}</h2>
-        <p>
-          "out of {100 * beach_count}. Your best walk is {best_walk.counting(game.walk.total())}."
-        </p>
-      </div>
-    </div>
     <ul class="marks" aria-label="Your average points">
       for property in Property.all {
         average = game.walk.average(property)
@@ -136,5 +130,5 @@ pub view Summary() {
     <Forecast/>
     <CoarseSwitch/>
     <div class="actions"><button class="primary" on.click={game.move_on()}>"Walk on"</button></div>
-  </section>
+  </Card>
 }

@@ -1,27 +1,20 @@
 // The panel beside the samples once they've been sieved.
-import browser
+import ./card { MixCard }
 import ./dead_spots
 import ./game
 import ./grain { rounded }
+import ./next_beach { CoarseSwitch, Forecast }
 import ./practice_bench { BestTry, PracticeButton }
 import ./recipe { Blend, Mineral, Notch, Property, Recipe, top_notch }
 import ./score { Points }
 import ./texture { Texture, measure }
 import ./walk { beach_count }
 
-table verdict(total: Points) -> Str {
-  100     => "The very same sand"
-  90..=99 => "A parrotfish couldn't tell"
-  75..=89 => "From just along the shore"
-  60..=74 => "The same island, at least"
-  else    => "From another ocean"
-}
-
 pub view Scorecard() {
   live score = game.walk.score()
   live is_last = game.walk.beach_number() == beach_count
 
-  <Card total={@score.total()}>
+  <MixCard total={@score.total()}>
     <ul class="marks">
       for property in Property.all { <Mark property={property} points={@score.of(property)}/> }
     </ul>
@@ -40,59 +33,7 @@ pub view Scorecard() {
         if @is_last { "Open the logbook" } else { "Next beach" }
       </button>
     </div>
-  </Card>
-}
-
-// What a beach's card and a try's have in common.
-pub view Card(total: Points, children: view()) {
-  <section
-    id="score"
-    class="panel scorecard"
-    aria-label="Score"
-    tabindex="-1"
-    on.mount={offer_focus(element)}
-  >
-    <div id="verdict" class="verdict">
-      <strong class="total">"{total}"</strong>
-      <div>
-        <h2>{verdict(total)}</h2><p>"out of 100, with every grain counted once"</p>
-      </div>
-    </div>
-    children()
-  </section>
-}
-
-// In a narrow window a card is below the sand, and `autofocus` would scroll the sand off the
-// screen.
-pub fn offer_focus(card: HTMLElement) {
-  if document.query_selector(":focus") is none { card.focus(prevent_scroll: true) }
-}
-
-pub view Forecast() {
-  live score = game.walk.score()
-  live reason = if @score.total() == 100 {
-    "since you missed nothing at {game.walk.beach_name()}"
-  } else {
-    "which you matched worst at {game.walk.beach_name()}"
-  }
-
-  <p class="forecast">
-    "{game.walk.beach_name(ahead: 1)} will differ most in "
-    <strong>{@score.weakest().label.lower_ascii()}</strong>
-    ", {@reason}."
-  </p>
-}
-
-pub view CoarseSwitch() {
-  <label class="switch">
-    <input
-      type="checkbox"
-      role="switch"
-      checked={game.keeps_coarse}
-      on.change={game.set_keeps_coarse(checked)}
-    />
-    "Keep to coarser sand"
-  </label>
+  </MixCard>
 }
 
 view Mark(property: Property, points: Points) {

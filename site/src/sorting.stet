@@ -3,6 +3,7 @@ import widgets/tabs
 import ./dead_spots
 import ./piles { Weighing }
 import ./scrolling
+import ./switch { Switch }
 import ./tray { Grouping }
 
 pub view Sorting() {
@@ -19,16 +20,12 @@ pub view Sorting() {
     >
       view label(grouping) { {grouping.label} }
     </tabs.Tabs>
-    <label class="switch">
-      <input
-        type="checkbox"
-        role="switch"
-        checked={tray.display.weighing == :count}
-        disabled={tray.display.grouping == :loupes}
-        on.change={tray.weigh_by(if checked { :count } else { :bulk })}
-      />
-      "Give every grain equal room"
-    </label>
+    <Switch
+      label="Give every grain equal room"
+      is_on={tray.display.weighing == :count}
+      is_disabled={tray.display.grouping == :loupes}
+      on.flip={tray.weigh_by(if value { :count } else { :bulk })}
+    />
   </div>
   <tabs.Panel id="groupings">
     <p class="caption">{caption(tray.display.grouping, tray.display.weighing)}</p>

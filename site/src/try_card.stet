@@ -1,14 +1,14 @@
 // The panel beside the samples once a try has been checked.
+import ./card { MixCard }
 import ./practice { Practice }
 import ./practicing
 import ./recipe { Property }
-import ./scorecard { Card }
 
 pub view TryCard(practice: Practice) {
   live score = practice.score()
   live tries = practice.tries.map(total => "{total}").join(", ")
 
-  <Card total={@score.total()}>
+  <MixCard total={@score.total()}>
     <p class="run">"Counted {practice.visit.score().total()}. Tries: {@tries}"</p>
     <ul class="marks">
       for property in Property.all {
@@ -25,7 +25,7 @@ pub view TryCard(practice: Practice) {
     <div class="actions">
       <button class="primary" on.click={practicing.adjust()}>"Adjust"</button>
     </div>
-  </Card>
+  </MixCard>
 }
 
 fn change(gain: Int) -> Text {

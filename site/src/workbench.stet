@@ -3,6 +3,7 @@ import ./dials { Dials }
 import ./game
 import ./looks
 import ./on_show
+import ./switch { Switch }
 
 pub view Workbench() {
   live is_mixing = on_show.stage == :mixing
@@ -30,15 +31,11 @@ pub view Workbench() {
     </div>
     <Dials on.turn={game.set_dials(value)}/>
     if on_show.stage == :arriving {
-      <label class="switch">
-        <input
-          type="checkbox"
-          role="switch"
-          checked={looks.is_unhurried}
-          on.change={looks.set_unhurried(checked)}
-        />
-        "Look without a timer"
-      </label>
+      <Switch
+        label="Look without a timer"
+        is_on={looks.is_unhurried}
+        on.flip={looks.set_unhurried(value)}
+      />
     } else {
       <div class="actions">
         <button disabled={not @is_mixing or game.walk.looks_left == 0} on.click={looks.start()}>
