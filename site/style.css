@@ -1,3 +1,8 @@
+/* First come the page's parts, as they are in every window. What differs from one kind of window to
+   another is all at the foot, under THE WINDOWS.
+
+   <main> has the class "walk" or "practice", and one for the stage on show, such as "stage-mixing". */
+
 @import "stet/look";
 
 @palette { color: #e8b765 }
@@ -14,6 +19,7 @@
   --coral: #d98f6d;
   --shell: #f5ecdf;
   --rock: #55525f;
+  --room-for-a-dial: 9rem;
 }
 
 body {
@@ -29,7 +35,10 @@ h1, h2, h3, p, figure { margin: 0 }
 h1 { font-size: 1.75rem; font-weight: 500 }
 h2 { font-family: var(--font-heading); font-size: 1.35rem; font-weight: 500 }
 
-main > header { display: flex; flex-wrap: wrap; align-items: center; justify-content: space-between; gap: 0.5rem 2rem; margin-bottom: 1.25rem }
+main > header { display: flex; align-items: center; justify-content: space-between; row-gap: 0.5rem; margin-bottom: 1.25rem }
+.walk > header { flex-wrap: wrap; column-gap: 2rem }
+.practice > header { column-gap: 0.75rem }
+.practice > header button { flex: none; min-height: 2.75rem }
 hgroup p { color: var(--faint); font-size: 0.9rem }
 
 .bench { display: grid; grid-template-columns: minmax(0, 1fr) 19.5rem; gap: 1.75rem; align-items: start }
@@ -119,6 +128,13 @@ button:not(.primary, .plain, [role="tab"]):enabled:hover { background: #1f5361 }
 /* A picture fits the window's height, with the timer or the counts under it. */
 .frame { max-width: calc(100svh - 4.75rem) }
 
+/* A window that has the dials under the mix pins the tray, so that they slide behind it and the mix stays
+   in view. It does that by giving --pinned an empty value. Where that isn't set, these have no effect. */
+.tray { position: var(--pinned) sticky; top: var(--pinned) 0; z-index: var(--pinned) 1; backdrop-filter: var(--pinned) blur(2rem) }
+
+/* A control that's given the focus is then brought to the foot of the window, clear of the mix. */
+html { scroll-padding-block: var(--pinned) calc(100svh - 30px) 28px }
+
 .afloat {
   position: absolute;
   margin-top: -32%;
@@ -132,11 +148,11 @@ button:not(.primary, .plain, [role="tab"]):enabled:hover { background: #1f5361 }
   white-space: nowrap;
 }
 
-.field-guide { display: grid; grid-template-columns: repeat(3, 1fr); gap: 1.5rem; margin: 1.5rem 0 0; padding: 0; list-style: none }
+/* Only a desktop has room to show this. */
+.field-guide { display: none; grid-template-columns: repeat(3, 1fr); gap: 1.5rem; margin: 1.5rem 0 0; padding: 0; list-style: none }
 .field-guide li { margin: 0; color: var(--faint); font-size: 0.85rem; line-height: 1.4; text-align: center }
 .field-guide canvas { width: 9rem; margin: 0 auto 0.5rem; aspect-ratio: 3; border-radius: 2rem; background: #2f6c77 }
 .field-guide strong { color: var(--ink) }
-.stage-looking .field-guide { display: none }
 
 /* The columns */
 
@@ -248,19 +264,43 @@ i.of-rock, .of-rock::before { background: var(--rock) }
 /* The pictures shrink to whatever room the figures leave them. */
 .pair { display: grid; grid-template-columns: repeat(2, minmax(0, var(--picture))); gap: 0.5rem; --picture: 7rem }
 
-/* Beside the summary, the table can be as narrow as 36rem. */
-@media (width > 62rem) {
-  .logbook :is(th, td):not(:first-child) { padding-inline-start: 0 }
+@media (prefers-reduced-motion: reduce) {
+  .tally, .tubes, .findings { animation: none }
 }
 
-/* On a tablet, the panel goes under the samples. */
+/* THE WINDOWS
 
-@media (max-width: 62rem) {
-  .bench { grid-template-columns: minmax(0, 1fr); gap: 1rem }
+   The rules above hold in every window, and each block below adds to them.
+
+   Window               What it shows                                   Its blocks
+   A desktop            Both loupes, the guide, the panel beside them   Wide
+   A tablet             Both loupes, the panel under them               Narrow, Tablet
+   A phone, upright     One loupe at a time, the panel under it         Narrow, Small, Phone
+   A phone on its side  One loupe at a time, the dials beside it        Small, Sideways
+
+   Any short, wide window counts as a phone on its side. By its width, that also takes Wide or Narrow,
+   and Phone if it's as narrow as one. */
+
+/* Wide: the panel is beside the samples. */
+
+@media (width > 62rem) {
+  /* Beside the summary, the table can be as narrow as 36rem. */
+  .logbook :is(th, td):not(:first-child) { padding-inline-start: 0 }
+
+  @media (height > 40rem) {
+    :is(.stage-arriving, .stage-mixing) .field-guide { display: grid }
+  }
+}
+
+/* Narrow: the panel is under the samples. */
+
+@media (width <= 62rem) {
+  /* A pinned tray can slide the whole length of this, where a grid would keep it to its own row. */
+  .bench { display: flex; flex-direction: column; align-items: stretch; gap: 1rem }
   .dials, .marks { display: grid; grid-template-columns: repeat(auto-fit, minmax(16rem, 1fr)); column-gap: 2rem }
-  main > header { flex-wrap: nowrap }
+  .walk > header { flex-wrap: nowrap }
   .prompt p { min-height: 0 }
-  .field-guide, .progress { display: none }
+  .progress { display: none }
 
   /* The columns can fill the screen, with no other sign that there's a card below them. */
   .to-score {
@@ -280,107 +320,87 @@ i.of-rock, .of-rock::before { background: var(--rock) }
   .stage-sieved .samples { --lane: calc(3.25rem - var(--edge)); padding-right: var(--lane) }
 }
 
-/* A phone shows one loupe at a time until they're sieved, so both are seen at the same size. */
-
-@media (max-width: 40rem) {
-  main { padding-block: 0.6rem 1.5rem; --edge: 0.9rem }
-  main > header { gap: 0.5rem; margin-bottom: 0.5rem }
-  h1 { font-size: 1.1rem; line-height: 1.1 }
-  h2 { font-size: 1.15rem }
-  hgroup p { display: none }
-  .trail { gap: 0.25rem }
-  .trail li { width: 1.9rem; height: 1.7rem; font-size: 0.75rem }
-  .samples, .findings { grid-template-columns: minmax(0, 1fr); gap: 0.75rem }
-  .samples { --widest: max(18rem, 100svh - 31rem) }
-  .sample { width: 100%; max-width: var(--widest); margin-inline: auto }
-
-  /* Any room that's left balances the Score button's lane, to keep the columns centered. */
-  .stage-sieved .samples { padding-left: clamp(0px, 100% - var(--widest) - var(--lane), var(--lane)) }
-  .sample figcaption { margin-bottom: 0.25rem }
-  .panel { gap: 0.6rem; padding: 0.8rem 1rem }
-  .dials { gap: 0.35rem }
-  .dial { gap: 0 }
-  .toolbar { gap: 0.75rem }
-  .pair { --picture: 5.5rem }
-  .beach-entry { grid-template-columns: 1fr auto; align-items: center; width: 100%; row-gap: 0 }
-
-  :is(.stage-arriving, .stage-looking) :is(.sample.mix, .dials),
-  .stage-looking .panel .actions,
-  .stage-mixing :is(.sample.beach, .prompt p) { display: none }
-}
-
-/* A phone on its side also shows one loupe at a time, which stays in view beside the dials. */
-
-@media (orientation: landscape) and (min-width: 34rem) and (max-height: 40rem) {
-  /* There's no room for the header over the loupe, so it goes over the panel. */
-  :is(.stage-arriving, .stage-looking, .stage-mixing) {
-    display: grid;
-    grid-template: auto 1fr / minmax(0, 1fr) minmax(17.5rem, 0.8fr);
-    align-items: start;
-    column-gap: 1rem;
-
-    > header { flex-wrap: wrap; margin-bottom: 0.5rem }
-    .progress { margin-inline-end: 0 }
-    .bench { display: contents }
-    .tray { grid-area: 1 / 1 / span 2 }
-  }
-
-  .stage-mixing .tray { position: sticky; top: 0.5rem }
-
-  /* The browser doesn't scroll to a dial if any of it shows, so a dial's height at each edge doesn't count. */
-  html:has(.stage-mixing) { scroll-padding-block: 28px }
-
-  main:not(.stage-sieved) :is(.samples, .dials) { grid-template-columns: minmax(0, 1fr) }
-  .stage-sieved .samples { grid-template-columns: repeat(2, minmax(0, 1fr)); padding-left: 0 }
-  .dials { gap: 0.35rem }
-
-  :is(.stage-arriving, .stage-looking) .sample.mix,
-  .stage-arriving .dials,
-  .stage-mixing :is(.sample.beach, .prompt p),
-  .field-guide, hgroup p { display: none }
-}
-
-/* Wherever the dials are under the mix, they slide behind it, so it stays in view as they're turned. */
-
-@media (max-width: 62rem) and (not ((orientation: landscape) and (min-width: 34rem) and (max-height: 40rem))) {
-  .stage-mixing .bench { display: flex; flex-direction: column; align-items: stretch }
-  .stage-mixing .tray { position: sticky; top: 0; z-index: 1; backdrop-filter: blur(2rem) }
-
-  /* A control that's given the focus is brought to the foot of the window, clear of the mix. */
-  html:has(.stage-mixing) { scroll-padding-block: calc(100svh - 30px) 28px }
-}
-
-/* A tablet shows the mix and its dials before the first look, too. */
+/* Tablet: the mix and its dials show before the first look, too. */
 
 @media (40rem < width <= 62rem) and (height > 40rem) {
-  .stage-arriving .bench { display: flex; flex-direction: column; align-items: stretch }
-  .stage-arriving .tray { position: sticky; top: 0; z-index: 1; backdrop-filter: blur(2rem) }
-  html:has(.stage-arriving) { scroll-padding-block: calc(100svh - 30px) 28px }
+  html:has(.stage-arriving, .stage-mixing) { --pinned: ; }
+  .practice.stage-mixing .frame { max-width: calc(100svh - var(--room-for-a-dial)) }
 }
 
-/* Practice keeps its whole heading, and has both loupes side by side in every window. */
+/* Small: the walk shows one loupe at a time until they're sieved, so both are seen at the same size.
+   Practice shows both, side by side. */
 
-main.practice > header { flex-wrap: nowrap; column-gap: 0.75rem }
-.practice header button { flex: none; min-height: 2.75rem }
-.practice hgroup p, .practice.stage-mixing .sample.beach { display: block }
-.practice.stage-mixing .samples { grid-template-columns: repeat(2, minmax(0, 1fr)) }
+@media (width <= 40rem) or (height <= 40rem) {
+  .dials { gap: 0.35rem }
 
-@media (max-width: 40rem) or ((orientation: landscape) and (max-height: 40rem)) {
+  .walk hgroup p,
+  .walk.stage-arriving :is(.sample.mix, .dials),
+  .walk.stage-looking .sample.mix,
+  .walk.stage-mixing :is(.sample.beach, .prompt p) { display: none }
+  .walk:not(.stage-sieved) .samples { grid-template-columns: minmax(0, 1fr) }
+
   .practice h1 { font-size: 1.1rem; line-height: 1.1 }
   .practice hgroup p { font-size: 0.8rem }
   .practice.stage-mixing .samples { gap: 0.4rem }
   .practice.stage-mixing h2 { font-size: 1rem; white-space: nowrap }
 }
 
-@media (orientation: landscape) and (min-width: 34rem) and (max-height: 40rem) {
-  .practice.stage-mixing { grid-template-columns: minmax(0, 1fr) 17.5rem; --edge: 0.9rem }
+/* Phone: everything is closer together. */
+
+@media (width <= 40rem) {
+  main { padding-block: 0.6rem 1.5rem; --edge: 0.9rem }
+  main > header { margin-bottom: 0.5rem }
+  .walk > header { column-gap: 0.5rem }
+  h1 { font-size: 1.1rem; line-height: 1.1 }
+  h2 { font-size: 1.15rem }
+  .trail { gap: 0.25rem }
+  .trail li { width: 1.9rem; height: 1.7rem; font-size: 0.75rem }
+  .samples { gap: 0.75rem; --widest: max(18rem, 100svh - 31rem) }
+  .sample { width: 100%; max-width: var(--widest); margin-inline: auto }
+  .sample figcaption { margin-bottom: 0.25rem }
+  .findings { grid-template-columns: minmax(0, 1fr); gap: 0.75rem }
+  .panel { gap: 0.6rem; padding: 0.8rem 1rem }
+  .dial { gap: 0 }
+  .toolbar { gap: 0.75rem }
+  .pair { --picture: 5.5rem }
+  .beach-entry { grid-template-columns: 1fr auto; align-items: center; width: 100%; row-gap: 0 }
+  .stage-looking .panel :is(.dials, .actions) { display: none }
+
+  /* It's upright, or too narrow for Sideways. */
+  @media (orientation: portrait) or (width < 34rem) {
+    html:has(.stage-mixing) { --pinned: ; }
+    .practice.stage-mixing .frame { max-width: calc(100svh - var(--room-for-a-dial)) }
+
+    /* Any room that's left balances the Score button's lane, to keep the columns centered. */
+    .stage-sieved .samples {
+      grid-template-columns: minmax(0, 1fr);
+      padding-left: clamp(0px, 100% - var(--widest) - var(--lane), var(--lane));
+    }
+  }
 }
 
-/* The loupes leave room under them for a dial, however short the window is. */
-@media (max-width: 62rem) and (not ((orientation: landscape) and (min-width: 34rem) and (max-height: 40rem))) {
-  .practice.stage-mixing .frame { max-width: calc(100svh - 9rem) }
-}
+/* Sideways: until they're sieved, the loupes stay in view beside the dials. */
 
-@media (prefers-reduced-motion: reduce) {
-  .tally, .tubes, .findings { animation: none }
+@media (orientation: landscape) and (width >= 34rem) and (height <= 40rem) {
+  /* There's no room for the header over the loupe, so it goes over the panel. */
+  :is(.stage-arriving, .stage-looking, .stage-mixing) {
+    display: grid;
+    grid-template-rows: auto 1fr;
+    align-items: start;
+    column-gap: 1rem;
+
+    &.walk { grid-template-columns: minmax(0, 1fr) minmax(17.5rem, 0.8fr) }
+    &.practice { grid-template-columns: minmax(0, 1fr) 17.5rem; --edge: 0.9rem }
+    > header { margin-bottom: 0.5rem }
+    &.walk > header { flex-wrap: wrap }
+    .progress { margin-inline-end: 0 }
+    .bench { display: contents }
+    .tray { grid-area: 1 / 1 / span 2 }
+    .dials { grid-template-columns: minmax(0, 1fr) }
+  }
+
+  .stage-mixing .tray { position: sticky; top: 0.5rem }
+
+  /* The browser doesn't scroll to a dial if any of it shows, so a dial's height at each edge doesn't count. */
+  html:has(.stage-mixing) { scroll-padding-block: 28px }
 }

@@ -26,6 +26,7 @@ claim never uses Storage.set except [game.sieve]
 view Page() {
   <main
     class="dark stage-{on_show.stage.name}"
+    class.walk={practicing.current is none}
     class.practice={practicing.current is not none}
     on.mount={wipes.listen()}
   >
