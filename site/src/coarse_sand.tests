@@ -34,7 +34,7 @@ fn expect_beach(
   expect (5 * beach.blend.coral, 5 * beach.blend.shell) == coral_and_shell
 }
 
-// Expects the grains that this beach of the walk has when there's no switch.
+// Expects the grains that this beach of the walk has if the switch is never on.
 fn expect_usual_grains(tab: BrowserTab, seed: Int, number: Int) {
   walk = after_beaches(Walk(seed), number - 1)
   tab.click("Loupes")

@@ -101,7 +101,7 @@ fn two_walks(seed: Int) -> Int {
   sum
 }
 
-// These were taken before there was a switch for coarser sand. Each seed comes to a fine beach.
+// Each seed comes to a fine beach, which has to stay fine while the switch for coarser sand is off.
 test "a seed's walks keep their grains" {
   expect [7, 14, 21, 23, 43].map(two_walks) == [6697192, 3918818, 4716360, 6225217, 5005578]
 }
